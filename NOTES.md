@@ -1,0 +1,23 @@
+# Notes
+
+## Open questions
+- **Does an entry's prefix length widen its group?** The spec speaks of a "group address", so here it
+  doesn't: an entry's group is the address as written. With the range 232.0.0.0/8,
+  `(*, 232.0.0.0/5)` is flagged, and `(*, 224.0.0.0/4)` isn't, though it covers the range. Likewise
+  239.1.1.0/24 and 239.1.1.0/32 are one group when members are compared.
+- **Should members be compared on groups inside the source-specific range?** A rendezvous point plays
+  no part in those, so a difference there may be harmless. The spec makes no exception, so they are.
+- **Who is in an anycast set?** Here, the routers whose dumps name its address. So a member that has
+  no dump in the folder isn't missed.
+
+## Rules that must always hold
+1. Every entry that is accepted from the parser has a multicast group, a prefix length of at most 32,
+   and a source that is a unicast address or the wildcard.
+2. A wildcard-source entry whose group is inside the source-specific range is always flagged.
+3. No other entry is ever flagged.
+4. A disagreement is reported only when two members of the same anycast set hold different sources
+   for the same group. A damaged dump never makes a router seem to lack a source.
+5. If one member knows a source for a group, and another member's intact dump lacks it, that is
+   reported.
+6. An audit that couldn't read everything never passes for a clean one.
+7. The audit changes no file, and the parser reads no folder of mine but the one that I name.
