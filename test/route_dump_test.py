@@ -1,0 +1,91 @@
+#!/usr/bin/env python3
+"""Tests the Python parser by itself."""
+
+import io
+import sys
+import unittest
+from pathlib import Path
+
+sys.dont_write_bytecode = True
+sys.path.insert(0, str(Path(__file__).resolve().parent.parent / "legacy"))
+
+from route_dump import Dump, Fault, Route, parse
+
+SAMPLE = b"""! Every part of the format
+anycast-rp (10.255.0.12)
+
+(*, 232.1.1.0/24) in eth0 out eth1,eth2
+  ( 192.0.2.19 ,239.1.1.11 ) out eth1  ! A comment needn't be UTF-8: \xff
+end
+"""
+SAMPLE_DUMP = Dump(
+    [0x0AFF000C], [Route(4, None, 0xE8010100, 24), Route(5, 0xC0000213, 0xEF01010B, 32)], []
+)
+SYNTAX = "expected (SOURCE, GROUP), anycast-rp (ADDRESS) or end"
+PREFIX_LENGTH = "the prefix length isn't a number from 0 to 32"
+
+
+def parse_bytes(contents):
+    return parse(io.BytesIO(contents))
+
+
+class ParserTest(unittest.TestCase):
+    def test_every_part_of_the_format(self):
+        self.assertEqual(parse_bytes(SAMPLE), SAMPLE_DUMP)
+
+    def test_a_dump_saved_on_windows(self):
+        self.assertEqual(parse_bytes(b"\xef\xbb\xbf" + SAMPLE.replace(b"\n", b"\r\n")), SAMPLE_DUMP)
+
+    def test_the_ends_of_each_range(self):
+        self.assertEqual(
+            parse_bytes(b"(1.0.0.0, 224.0.0.0/0)\n(223.255.255.255, 239.255.255.255/32)\nend"),
+            Dump([], [Route(1, 0x01000000, 0xE0000000, 0), Route(2, 0xDFFFFFFF, 0xEFFFFFFF, 32)], []),
+        )
+
+    def test_a_bad_line_is_refused_and_the_next_is_read(self):
+        for line, reason in [
+            (b"(*, 223.255.255.255)", "the group isn't a multicast address"),
+            (b"(*, 240.0.0.0)", "the group isn't a multicast address"),
+            (b"(*, *)", "the group isn't an IPv4 address"),
+            (b"(*, 232.1.1)", "the group isn't an IPv4 address"),
+            (b"(*, 232.1.1.1.1)", "the group isn't an IPv4 address"),
+            (b"(*, 232.1.1.256)", "the group isn't an IPv4 address"),
+            (b"(*, 232.01.1.1)", "the group isn't an IPv4 address"),
+            (b"(*, ff3e::1)", "the group isn't an IPv4 address"),
+            (b"(*, 232.1.1.1/33)", PREFIX_LENGTH),
+            (b"(*, 232.1.1.1/-1)", PREFIX_LENGTH),
+            (b"(*, 232.1.1.1/)", PREFIX_LENGTH),
+            (b"(*, 232.1.1.1/" + b"9" * 10_000 + b")", PREFIX_LENGTH),
+            (b"(0.0.0.0, 232.1.1.1)", "the source isn't a unicast address"),
+            (b"(0.255.255.255, 232.1.1.1)", "the source isn't a unicast address"),
+            (b"(224.0.0.0, 232.1.1.1)", "the source isn't a unicast address"),
+            (b"(255.255.255.255, 232.1.1.1)", "the source isn't a unicast address"),
+            (b"(\xff, 232.1.1.1)", "the source isn't an IPv4 address"),
+            (b"anycast-rp (232.1.1.1)", "the rendezvous point isn't a unicast address"),
+            (b"anycast-rp 10.0.0.1", SYNTAX),
+            (b"(*, 232.1.1.1) in", SYNTAX),
+            # Two entries that have run together mustn't pass for one.
+            (b"(*, 232.1.1.1) in eth0(*,232.1.1.2)", SYNTAX),
+        ]:
+            with self.subTest(line=line[:40]):
+                self.assertEqual(
+                    parse_bytes(line + b"\n(*, 232.0.0.1)\nend\n"),
+                    Dump([], [Route(2, None, 0xE8000001, 32)], [Fault(1, reason)]),
+                )
+
+    def test_nothing_is_read_after_the_end(self):
+        self.assertEqual(
+            parse_bytes(b"end\n! fine\n(*, 232.0.0.1)\n"),
+            Dump([], [], [Fault(3, "this comes after the end line")]),
+        )
+
+    def test_a_dump_that_is_cut_short_is_noticed_and_invents_nothing(self):
+        for size in range(len(SAMPLE) - 1):
+            with self.subTest(size=size):
+                dump = parse_bytes(SAMPLE[:size])
+                self.assertIsNone(dump.faults[-1].line)
+                self.assertLessEqual(set(dump.routes), set(SAMPLE_DUMP.routes))
+                self.assertLessEqual(set(dump.anycast_rps), set(SAMPLE_DUMP.anycast_rps))
+
+
+unittest.main()
