@@ -1,0 +1,1 @@
+# files: legacy/route_dump.py

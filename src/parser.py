@@ -1,0 +1,30 @@
+"""The Python side of parser.stet."""
+
+import os
+import stat
+
+import route_dump
+from stet import Dump, Entry, Fault, Source, Unreadable
+
+
+def to_entry(route):
+    source = Source.wildcard if route.source is None else Source.host(route.source)
+    return Entry(source, route.group, route.prefix_length, route.line)
+
+
+def parse(folder, file_name):
+    path = os.path.join(os.fsencode(folder), bytes(file_name))
+    try:
+        # Opening a named pipe would wait forever.
+        if not stat.S_ISREG(os.stat(path).st_mode):
+            raise Unreadable("Not a regular file")
+        with open(path, "rb") as file:
+            dump = route_dump.parse(file)
+    except OSError as error:
+        raise Unreadable(error.strerror) from None
+
+    return Dump(
+        dump.anycast_rps,
+        [to_entry(route) for route in dump.routes],
+        [Fault(fault.line, fault.reason) for fault in dump.faults],
+    )

@@ -1,0 +1,16 @@
+// The way to the Python parser, legacy/route_dump.py. parser.py answers the port.
+import grants
+import ./routes { Entry }
+
+// Something that the parser refused. There's no line if it's about the dump as a whole.
+pub data Fault { line: Size?, reason: Text }
+
+pub data Dump { anycast_rps: List<u32>, entries: List<Entry>, faults: List<Fault> }
+pub data Unreadable { reason: Text }
+
+pub port Parser {
+  // The parser turns a bad line into a Fault, but its word isn't taken for that. An invalid entry
+  // that it does return is a bug in the parser, and stops the run before anything is reported.
+  parse(folder: grants.Readable, file_name: [u8]) reads folder -> Dump fails Unreadable
+    guarded claim if succeeds { result.entries.all(entry => entry.is_valid()) }
+}

@@ -1,0 +1,4 @@
+! Paris
+anycast-rp (10.255.0.1)
+(192.0.2.9, 239.1.1.1) in eth3 out eth1
+end
