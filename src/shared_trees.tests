@@ -1,0 +1,36 @@
+fn is_flagged(source: routes.Source, group: u32, prefix_length: Int, range: Range) -> Bool {
+  not flagged([Entry { source, group, prefix_length, line: 1 }], range).is_empty()
+}
+
+test "a wildcard is flagged up to the range's edges, and no further" {
+  expect is_flagged(:wildcard, each(0xe800_0000, 0xe8ff_ffff), 32, standard_range)
+  expect not is_flagged(:wildcard, each(0xe7ff_ffff, 0xe900_0000), 32, standard_range)
+}
+
+test "an entry that names its source isn't flagged" {
+  expect not is_flagged(:host(0xc000_0209), 0xe801_0101, 32, standard_range)
+}
+
+test "only the group's address counts, whatever its prefix length" {
+  expect is_flagged(:wildcard, 0xe800_0000, 5, standard_range)
+  expect not is_flagged(:wildcard, 0xe000_0000, 4, standard_range)
+}
+
+test "the widest and the narrowest range" {
+  widest = Range.read("224.0.0.0/4") else panic("it's a range")
+  expect is_flagged(:wildcard, each(0xe000_0000, 0xefff_ffff), 32, widest)
+
+  narrowest = Range.read("239.1.1.1/32") else panic("it's a range")
+  expect is_flagged(:wildcard, 0xef01_0101, 32, narrowest)
+  expect not is_flagged(:wildcard, each(0xef01_0100, 0xef01_0102), 32, narrowest)
+}
+
+test "a range is read as it's printed" {
+  expect Range.read("232.0.0.0/8") == standard_range
+  expect "{standard_range}" == "232.0.0.0/8"
+}
+
+test "a range has to be an IPv4 multicast network" {
+  expect Range.read(each("", "232.0.0.0", "232.0.0.0/33", "232.1.0.0/8")) is none
+  expect Range.read(each("10.0.0.0/8", "224.0.0.0/3", "240.0.0.0/4", "ff30::/12")) is none
+}
