@@ -1,0 +1,53 @@
+// Audits the routers, and words what was found.
+import addr
+import printf
+import ./routers { Router }
+import ./shared_trees { Range }
+
+pub table Verdict | exit_code: u8 {
+  clean           | 0
+  flagged         | 1
+  incomplete      | 2
+}
+
+pub data Report { text: Text, verdict: Verdict }
+
+fn dotted(address: u32) -> Text { "{addr.Addr.v4(address)}" }
+
+// A router is named by its file, so a name could otherwise forge a line of the report.
+fn listed(names: [Text]) -> Text { printf.replace_control_chars(names.join(", ")) }
+
+fn shared_tree_lines(routers: [Router], range: Range) -> List<Text> {
+  var lines = List<Text>()
+  for router in routers {
+    entries = shared_trees.flagged(router.entries, range)
+    if entries.is_empty() { continue }
+
+    lines.push("  {listed([router.name])}")
+    for entry in entries {
+      lines.push("    (*, {dotted(entry.group)}/{entry.prefix_length}) at line {entry.line}")
+    }
+  }
+
+  lines
+}
+
+fn section(title: Str, lines: [Text]) -> Text {
+  if lines.is_empty() { "{title}: none\n" } else { "{title}:\n{lines.join("\n")}\n" }
+}
+
+pub fn audit(routers: [Router], range: Range) -> Report {
+  claim (result.verdict is :incomplete) == routers.any(router => not router.is_intact)
+
+  trees = shared_tree_lines(routers, range)
+  damaged = routers.filter_map(router => if router.is_intact { none } else { some(router.name) })
+
+  var text = section("Routers with shared-tree state in {range}", trees)
+  text += "Audited {routers.size.with_noun("router", "routers")}.\n"
+  if not damaged.is_empty() {
+    text += "The audit is incomplete, since these dumps are damaged or unreadable: {listed(damaged)}\n"
+    return Report { text, verdict: :incomplete }
+  }
+
+  Report { text, verdict: if trees.is_empty() { :clean } else { :flagged } }
+}

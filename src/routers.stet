@@ -1,0 +1,18 @@
+// What the audit knows about one router.
+import ./parser { Dump }
+import ./routes { Entry }
+
+pub type Router {
+  pub readonly name: Text,
+  pub readonly entries: List<Entry>,
+  pub readonly is_intact: Bool,  // If not, the router may have entries that aren't here.
+}
+  claim every entry in @entries { entry.is_valid() }
+
+pub fn Router.new(name: Str, take dump: Dump) -> Router {
+  proved require dump.entries.all(entry => entry.is_valid())
+  claim result.name == name and result.entries == (old dump).entries
+  claim result.is_intact == (old dump).faults.is_empty()
+
+  Router { name, entries: dump.entries, is_intact: dump.faults.is_empty() }
+}
