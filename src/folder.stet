@@ -11,7 +11,9 @@ fn warn(message: Str) { Log.line("ssm-audit: {system.unquoted_line(message)}") }
 fn read_router(folder: grants.Readable, file_name: Str, name: Str) -> Router {
   // No entry that the parser returns is dropped, and a refused line is never forgotten.
   claim every Parser.parse returned dump {
-    result.entries == dump.entries and result.is_intact == dump.faults.is_empty()
+    result.entries == dump.entries
+      and result.anycast_rps == dump.anycast_rps
+      and result.is_intact == dump.faults.is_empty()
   }
 
   claim if result.is_intact { Parser.parse returned _ }

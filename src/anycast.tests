@@ -1,0 +1,101 @@
+import ./parser { Dump, Fault }
+import ./routes { Entry, Source }
+
+const rp: u32 = 0x0aff_0001
+const other_rp: u32 = 0x0aff_0002
+const group: u32 = 0xef01_0101
+const host_a: u32 = 0xc000_0201
+const host_b: u32 = 0xc000_0202
+
+fn route(source: Source, to: u32 = group, prefix_length: Int = 32) -> Entry {
+  Entry { source, group: to, prefix_length, line: 1 }
+}
+
+fn router(name: Str, anycast_rps: [u32], entries: [Entry], is_damaged: Bool = false) -> Router {
+  faults: List<Fault> = if is_damaged { [Fault { line: none, reason: "cut short" }] } else { [] }
+  Router(name, Dump { anycast_rps, entries, faults })
+}
+
+fn only_a_knows(source: u32) -> List<AnycastSet> {
+  found = Disagreement { flow: Flow { group, source }, known_to: ["a"], missing_from: ["b"] }
+  [AnycastSet { address: rp, disagreements: [found] }]
+}
+
+test "a source that one member lacks is reported" {
+  a = router("a", [rp], [route(:host(host_a)), route(:host(host_b))])
+  expect disagreeing_sets([a, router("b", [rp], [route(:host(host_a))])]) == only_a_knows(host_b)
+}
+
+test "a member with no entry for a group lacks its sources" {
+  a = router("a", [rp], [route(:host(host_a))])
+  expect disagreeing_sets([a, router("b", [rp], [])]) == only_a_knows(host_a)
+}
+
+test "order, repeats, wildcards and prefix lengths aren't disagreements" {
+  a = router("a", [rp, rp], [route(:host(host_a)), route(:host(host_b)), route(:wildcard)])
+  b = router(
+    "b",
+    [rp],
+    [route(:host(host_b)), route(:host(host_a), group, 24), route(:host(host_b))],
+  )
+  expect disagreeing_sets([a, b]).is_empty()
+}
+
+test "routers that don't share a set aren't compared" {
+  a = router("a", [rp], [route(:host(host_a))])
+  expect disagreeing_sets([a, router("b", [other_rp], []), router("c", [], [])]).is_empty()
+}
+
+test "a damaged dump shows what its router knows, but not what it lacks" {
+  a = router("a", [rp], [route(:host(host_a))], is_damaged: true)
+  expect disagreeing_sets([a, router("b", [rp], [route(:host(host_b))])]) == only_a_knows(host_a)
+}
+
+// With so few values, generated routers often share a set, a group and a source.
+type Choice = Int where 0 <= it <= 2
+data Sketch { sets: List<Choice>, routes: List<(Choice, Choice?)>, is_damaged: Bool }
+
+fn sketched_router(index: Int, sketch: Sketch) -> Router {
+  entries = sketch.routes.map(((to, from)) => {
+    route(if from is some(host) { :host(host_a + u32(host)) } else { :wildcard }, group + u32(to))
+  })
+
+  router("r{index}", sketch.sets.map(set => rp + u32(set)), entries, sketch.is_damaged)
+}
+
+// Tries every set, group and source against every router.
+fn model(sketches: [Sketch]) -> List<AnycastSet> {
+  var sets = List<AnycastSet>()
+  for set in 0..3 {
+    var disagreements = List<Disagreement>()
+    for to in 0..3 {
+      for host in 0..3 {
+        var known_to = List<Text>(), missing_from = List<Text>()
+        for index, sketch in sketches {
+          if not sketch.sets.any(joined => joined == set) { continue }
+          is_listed =
+            sketch.routes.any(pair => pair.0 == to and pair.1 is some(from) and from == host)
+          if is_listed { known_to.push("r{index}") }
+          if not is_listed and not sketch.is_damaged { missing_from.push("r{index}") }
+        }
+
+        if known_to.size > 0 and missing_from.size > 0 {
+          flow = Flow { group: group + u32(to), source: host_a + u32(host) }
+          disagreements.push(Disagreement { flow, known_to, missing_from })
+        }
+      }
+    }
+
+    if disagreements.size > 0 {
+      sets.push(AnycastSet { address: rp + u32(set), disagreements })
+    }
+  }
+
+  sets
+}
+
+test "matches a slow model" (sketches: List<Sketch>) {
+  var all = List<Router>()
+  for index, sketch in sketches { all.push(sketched_router(index, sketch)) }
+  expect disagreeing_sets(all) == model(sketches)
+}
