@@ -7,8 +7,8 @@ import ./report { Verdict }
 import ./shared_trees { Range }
 
 // Audits a folder of route-table dumps, each named ROUTER.dump, for shared-tree state inside the
-// source-specific range. Exits with 0 if all is well, 1 if anything is flagged, and 2 if the audit
-// is incomplete.
+// source-specific range, and for anycast RP sets whose members disagree. Exits with 0 if all is
+// well, 1 if anything is flagged, and 2 if the audit is incomplete.
 data Options {
   folder: cli.File,
   range: Range = shared_trees.standard_range,  // the source-specific range

@@ -21,6 +21,7 @@ test "a router with shared-tree state in the range is listed" {
       edge-1
         (*, 232.1.1.1/32) at line 1
         (*, 232.7.0.0/16) at line 3
+    Anycast RP sets whose members disagree: none
     Audited 2 routers.
 
     """
@@ -34,6 +35,19 @@ test "the range can be chosen" {
         (*, 239.1.1.1/32) at line 3
       edge-1
         (*, 239.1.1.1/32) at line 4
+    Anycast RP sets whose members disagree: none
+    Audited 2 routers.
+
+    """
+}
+
+test "an anycast set whose members disagree is listed" {
+  expect run("testdata/dumps", ["core-1.dump", "core-2.dump"]) == 1
+  expect Stdout.out == """
+    Routers with shared-tree state in 232.0.0.0/8: none
+    Anycast RP sets whose members disagree:
+      10.255.0.1
+        (192.0.2.10, 239.1.1.1) known to core-1; missing from core-2
     Audited 2 routers.
 
     """
@@ -43,6 +57,7 @@ test "a clean audit exits with 0, and names any file that it skips unless that's
   expect run("testdata/dumps", [".hidden", "core-1.dump", "core-9.txt"]) == 0
   expect Stdout.out == """
     Routers with shared-tree state in 232.0.0.0/8: none
+    Anycast RP sets whose members disagree: none
     Audited 1 router.
 
     """
@@ -55,6 +70,7 @@ test "a damaged dump's good entries are still flagged, and the audit is incomple
     Routers with shared-tree state in 232.0.0.0/8:
       edge-2
         (*, 232.2.2.2/32) at line 4
+    Anycast RP sets whose members disagree: none
     Audited 2 routers.
     The audit is incomplete, since these dumps are damaged or unreadable: edge-2, gone
 

@@ -1,6 +1,7 @@
 // Audits the routers, and words what was found.
 import addr
 import printf
+import ./anycast
 import ./routers { Router }
 import ./shared_trees { Range }
 
@@ -32,6 +33,21 @@ fn shared_tree_lines(routers: [Router], range: Range) -> List<Text> {
   lines
 }
 
+fn anycast_lines(routers: [Router]) -> List<Text> {
+  var lines = List<Text>()
+  for set in anycast.disagreeing_sets(routers) {
+    lines.push("  {dotted(set.address)}")
+    for found in set.disagreements {
+      flow = "({dotted(found.flow.source)}, {dotted(found.flow.group)})"
+      lines.push(
+        "    {flow} known to {listed(found.known_to)}; missing from {listed(found.missing_from)}"
+      )
+    }
+  }
+
+  lines
+}
+
 fn section(title: Str, lines: [Text]) -> Text {
   if lines.is_empty() { "{title}: none\n" } else { "{title}:\n{lines.join("\n")}\n" }
 }
@@ -40,14 +56,19 @@ pub fn audit(routers: [Router], range: Range) -> Report {
   claim (result.verdict is :incomplete) == routers.any(router => not router.is_intact)
 
   trees = shared_tree_lines(routers, range)
+  disagreements = anycast_lines(routers)
   damaged = routers.filter_map(router => if router.is_intact { none } else { some(router.name) })
 
   var text = section("Routers with shared-tree state in {range}", trees)
+  text += section("Anycast RP sets whose members disagree", disagreements)
   text += "Audited {routers.size.with_noun("router", "routers")}.\n"
   if not damaged.is_empty() {
     text += "The audit is incomplete, since these dumps are damaged or unreadable: {listed(damaged)}\n"
     return Report { text, verdict: :incomplete }
   }
 
-  Report { text, verdict: if trees.is_empty() { :clean } else { :flagged } }
+  Report {
+    text,
+    verdict: if trees.is_empty() and disagreements.is_empty() { :clean } else { :flagged },
+  }
 }
