@@ -25,6 +25,33 @@ pub spec fn lacks(router: Router, flow: Flow) -> Bool {
   router.is_intact and not knows(router, flow)
 }
 
+// Whether one member of the set knows the flow, and another lacks it.
+pub spec fn is_disputed(routers: [Router], address: u32, flow: Flow) -> Bool {
+  (any router in routers { router.anycast_rps.has(address) and knows(router, flow) })
+    and (any router in routers { router.anycast_rps.has(address) and lacks(router, flow) })
+}
+
+// Whether it's disputed, and each router that it names is a member, and is on the right side.
+pub spec fn is_true_of(routers: [Router], address: u32, found: Disagreement) -> Bool {
+  is_disputed(routers, address, found.flow)
+    and (every name in found.known_to {
+      any router in routers {
+        router.name == name and router.anycast_rps.has(address) and knows(router, found.flow)
+      }
+    })
+    and (every name in found.missing_from {
+      any router in routers {
+        router.name == name and router.anycast_rps.has(address) and lacks(router, found.flow)
+      }
+    })
+}
+
+pub spec fn reports(sets: [AnycastSet], address: u32, flow: Flow) -> Bool {
+  any set in sets {
+    set.address == address and any found in set.disagreements { found.flow == flow }
+  }
+}
+
 fn flows_of(router: Router) -> Set<Flow> {
   claim every flow: Flow { result.has(flow) == knows(router, flow) }
 
@@ -36,7 +63,25 @@ fn flows_of(router: Router) -> Set<Flow> {
   flows
 }
 
+spec fn stands_for(member: Member, router: Router) -> Bool {
+  member.name == router.name
+    and member.is_intact == router.is_intact
+    and every flow: Flow { member.flows.has(flow) == knows(router, flow) }
+}
+
 fn members_of(routers: [Router], address: u32) -> List<Member> {
+  claim every member in result {
+    any router in routers {
+      router.anycast_rps.has(address) and stands_for(member, router)
+    }
+  }
+
+  claim every router in routers {
+    if router.anycast_rps.has(address) {
+      any member in result { stands_for(member, router) }
+    }
+  }
+
   var members = List<Member>()
   for router in routers {
     if router.anycast_rps.has(address) {
@@ -52,6 +97,21 @@ fn members_of(routers: [Router], address: u32) -> List<Member> {
 }
 
 fn disagreement_on(members: [Member], flow: Flow) -> Disagreement? {
+  claim (result is not none)
+    == ((any member in members { member.flows.has(flow) })
+      and (any member in members { member.is_intact and not member.flows.has(flow) }))
+  claim if result is some(found) {
+    found.flow == flow
+      and (every name in found.known_to {
+        any member in members { member.name == name and member.flows.has(flow) }
+      })
+      and (every name in found.missing_from {
+        any member in members {
+          member.name == name and member.is_intact and not member.flows.has(flow)
+        }
+      })
+  }
+
   var known_to = List<Text>(), missing_from = List<Text>()
   for member in members {
     if member.flows.has(flow) {
@@ -65,21 +125,76 @@ fn disagreement_on(members: [Member], flow: Flow) -> Disagreement? {
   Disagreement { flow, known_to, missing_from }
 }
 
-fn disagreements_in(routers: [Router], address: u32) -> List<Disagreement> {
-  members = members_of(routers, address)
+fn sorted_flows(members: [Member]) -> List<Flow> {
+  claim every member in members {
+    every flow: Flow {
+      if member.flows.has(flow) { result.has(flow) }
+    }
+  }
+
   var flows = Set<Flow>()
-  for member in members { flows.add_all(member.flows) }
-  flows.keys().sorted().filter_map(flow => disagreement_on(members, flow))
+  for at, member in members {
+    invariant every done in members[..at] {
+      every flow: Flow {
+        if done.flows.has(flow) { flows.has(flow) }
+      }
+    }
+
+    flows.add_all(member.flows)
+  }
+
+  prove every flow: Flow {
+    if flows.has(flow) { flows.keys().has(flow) }
+  }
+
+  flows.keys().sorted()
+}
+
+fn sorted_addresses(routers: [Router]) -> List<u32> {
+  claim every router in routers {
+    every address in router.anycast_rps { result.has(address) }
+  }
+
+  var addresses = Set<u32>()
+  for router in routers { addresses.extend(router.anycast_rps) }
+  addresses.keys().sorted()
+}
+
+fn disagreements_in(routers: [Router], address: u32) -> List<Disagreement> {
+  claim every found in result { is_true_of(routers, address, found) }
+  claim every flow: Flow {
+    if is_disputed(routers, address, flow) {
+      any found in result { found.flow == flow }
+    }
+  }
+
+  members = members_of(routers, address)
+  sorted_flows(members).filter_map(flow => disagreement_on(members, flow))
 }
 
 // Returns the sets in the order of their addresses, and each one's disagreements by group and
 // source.
 pub fn disagreeing_sets(routers: [Router]) -> List<AnycastSet> {
-  var addresses = Set<u32>()
-  for router in routers { addresses.extend(router.anycast_rps) }
+  claim every set in result {
+    not set.disagreements.is_empty()
+      and every found in set.disagreements { is_true_of(routers, set.address, found) }
+  }
 
+  claim every address: u32 {
+    every flow: Flow {
+      if is_disputed(routers, address, flow) { reports(result, address, flow) }
+    }
+  }
+
+  addresses = sorted_addresses(routers)
   var sets = List<AnycastSet>()
-  for address in addresses.keys().sorted() {
+  for at, address in addresses {
+    invariant every done in addresses[..at] {
+      every flow: Flow {
+        if is_disputed(routers, done, flow) { reports(sets, done, flow) }
+      }
+    }
+
     disagreements = disagreements_in(routers, address)
     if not disagreements.is_empty() { sets.push(AnycastSet { address, disagreements }) }
   }

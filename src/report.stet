@@ -18,7 +18,17 @@ fn dotted(address: u32) -> Text { "{addr.Addr.v4(address)}" }
 // A router is named by its file, so a name could otherwise forge a line of the report.
 fn listed(names: [Text]) -> Text { printf.replace_control_chars(names.join(", ")) }
 
+spec fn has_no_shared_trees(routers: [Router], range: Range) -> Bool {
+  every router in routers {
+    every entry in router.entries {
+      not (entry.source is :wildcard and shared_trees.is_inside(range, entry.group))
+    }
+  }
+}
+
 fn shared_tree_lines(routers: [Router], range: Range) -> List<Text> {
+  claim result.is_empty() == has_no_shared_trees(routers, range)
+
   var lines = List<Text>()
   for router in routers {
     entries = shared_trees.flagged(router.entries, range)
@@ -34,6 +44,8 @@ fn shared_tree_lines(routers: [Router], range: Range) -> List<Text> {
 }
 
 fn anycast_lines(routers: [Router]) -> List<Text> {
+  claim result.is_empty() == anycast.disagreeing_sets(routers).is_empty()
+
   var lines = List<Text>()
   for set in anycast.disagreeing_sets(routers) {
     lines.push("  {dotted(set.address)}")
@@ -54,6 +66,10 @@ fn section(title: Str, lines: [Text]) -> Text {
 
 pub fn audit(routers: [Router], range: Range) -> Report {
   claim (result.verdict is :incomplete) == routers.any(router => not router.is_intact)
+  claim (result.verdict is :clean)
+    == (routers.all(router => router.is_intact)
+      and has_no_shared_trees(routers, range)
+      and anycast.disagreeing_sets(routers).is_empty())
 
   trees = shared_tree_lines(routers, range)
   disagreements = anycast_lines(routers)
