@@ -143,10 +143,6 @@ fn sorted_flows(members: [Member]) -> List<Flow> {
     flows.add_all(member.flows)
   }
 
-  prove every flow: Flow {
-    if flows.has(flow) { flows.keys().has(flow) }
-  }
-
   flows.keys().sorted()
 }
 
