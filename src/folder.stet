@@ -18,7 +18,7 @@ fn read_router(folder: grants.Readable, file_name: Str, name: Str) -> Router {
 
   claim if result.is_intact { Parser.parse returned _ }
 
-  dump = Parser.parse(folder, system.raw_name_bytes(file_name)) catch e {
+  dump = Parser.parse(folder, file_name) catch e {
     fault = Fault { line: none, reason: "can't be read: {e.reason}" }
     Dump { anycast_rps: [], entries: [], faults: [fault] }
   }

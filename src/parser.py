@@ -6,6 +6,9 @@ import stat
 import route_dump
 from stet import Dump, Entry, Fault, Source, Unreadable
 
+# In a name that isn't UTF-8, Stet writes each stray byte b as U+10FE00 + b, and Python as U+DC00 + b.
+STRAY_BYTES = {0x10FE00 + byte: 0xDC00 + byte for byte in range(0x80, 0x100)}
+
 
 def to_entry(route):
     source = Source.wildcard if route.source is None else Source.host(route.source)
@@ -13,7 +16,7 @@ def to_entry(route):
 
 
 def parse(folder, file_name):
-    path = os.path.join(os.fsencode(folder), bytes(file_name))
+    path = os.path.join(folder, file_name).translate(STRAY_BYTES).encode("utf-8", "surrogateescape")
     try:
         # Opening a named pipe would wait forever.
         if not stat.S_ISREG(os.stat(path).st_mode):

@@ -11,6 +11,6 @@ pub data Unreadable { reason: Text }
 pub port Parser {
   // The parser turns a bad line into a Fault, but its word isn't taken for that. An invalid entry
   // that it does return is a bug in the parser, and stops the run before anything is reported.
-  parse(folder: grants.Readable, file_name: [u8]) reads folder -> Dump fails Unreadable
+  parse(folder: grants.Readable, file_name: Str) reads folder -> Dump fails Unreadable
     guarded claim if succeeds { result.entries.all(entry => entry.is_valid()) }
 }

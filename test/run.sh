@@ -33,6 +33,10 @@ mv dumps/b.dump "$(printf 'dumps/b\377\nforged.dump')"
 expect_exit 1 "$PROGRAM" dumps
 test "$(grep -c '^forged' out)" = 0
 
+# The folder's own name needn't be UTF-8 either.
+cp -R dumps "$(printf 'caf\351')"
+expect_exit 1 "$PROGRAM" "$(printf 'caf\351')"
+
 # The parser can't follow a link out of the folder, and doesn't wait on a pipe.
 printf '(*, 232.9.9.9)\nend\n' > outside
 ln -s ../outside dumps/link.dump
