@@ -19,5 +19,20 @@
    for the same group. A damaged dump never makes a router seem to lack a source.
 5. If one member knows a source for a group, and another member's intact dump lacks it, that is
    reported.
-6. An audit that couldn't read everything never passes for a clean one.
+6. An audit that couldn't read every dump in full never passes for a clean one.
 7. The audit changes no file, and the parser reads no folder of mine but the one that I name.
+
+## Other rules
+- A unicast address is one from 1.0.0.0 to 223.255.255.255. An anycast RP's address has to be one too.
+- A number with a leading zero is refused, in an address or a prefix length.
+- A group may have bits set past its prefix length, and is reported as written.
+- A member with no entry for a group knows no sources for it, so it disagrees with one that knows any.
+- The order of entries, repeated entries and wildcards never make members disagree.
+- Nothing after a dump's `end` is used, and anything there but a comment makes the dump damaged.
+- A name in the folder that isn't ROUTER.dump is skipped, with a warning unless it's hidden, and that
+  doesn't change the exit code. Subfolders aren't searched, and a folder with no dumps is an error.
+- A dump that isn't a regular file, or is a link to somewhere that the parser may not read, is
+  unreadable, and makes the audit incomplete.
+- `--range` takes one network inside 224.0.0.0/4, with a prefix length and no bits set past it.
+- Routers are listed in the order of their files' names, entries in the order of their lines, sets by
+  address, and disagreements by group and then source.
