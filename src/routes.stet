@@ -20,6 +20,12 @@ pub fn is_unicast(address: u32) -> Bool {
 }
 
 pub fn Entry.is_valid(self) -> Bool {
+  // The parser's guard and Router's claim both call this, so neither would notice a slip in it.
+  claim result
+    == (224 <= @group / 0x100_0000 <= 239
+      and 0 <= @prefix_length <= 32
+      and if @source is :host(address) { 1 <= address / 0x100_0000 <= 223 })
+
   has_valid_source = match @source {
     :wildcard => true
     :host(address) => is_unicast(address)

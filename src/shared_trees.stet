@@ -4,6 +4,9 @@ import ./routes { Entry }
 
 // A block of multicast addresses, such as 232.0.0.0/8.
 pub type Range { pub readonly first: u32, pub readonly prefix_length: MulticastPrefixLength }
+  // It starts on a multiple of its size, or `is_inside` would describe some other block.
+  claim @first % (1 << (32 - @prefix_length)) == 0
+  claim 224 <= @first / 0x100_0000 <= 239
 
 type MulticastPrefixLength = Int where 4 <= it <= 32
 
@@ -16,6 +19,20 @@ pub Range is Shown, FromText {
   fn text(self) -> Text { "{addr.Addr.v4(@first)}/{@prefix_length}" }
 
   fn read(text: Str) -> Range? {
+    // The range is the network that was written, and every multicast network is accepted.
+    claim if result is some(range) {
+      addr.parse_net(text) is some(network)
+        and network.first == :v4(range.first)
+        and network.prefix_length == range.prefix_length
+    }
+
+    claim (result is not none)
+      == (text.has('/')
+        and addr.parse_net(text) is some(network)
+        and network.first is :v4(first)
+        and 224 <= first / 0x100_0000 <= 239
+        and network.prefix_length >= 4)
+
     // An address alone would be read as a /32, and the audit would miss nearly everything.
     if not text.has('/') { return none }
     network = try addr.parse_net(text)
