@@ -46,6 +46,16 @@ pub spec fn is_true_of(routers: [Router], address: u32, found: Disagreement) -> 
     })
 }
 
+// Whether it names each member that knows the flow, and each that lacks it.
+pub spec fn names_everyone(routers: [Router], address: u32, found: Disagreement) -> Bool {
+  every router in routers {
+    if router.anycast_rps.has(address) {
+      (if knows(router, found.flow) { found.known_to.has(router.name) })
+        and (if lacks(router, found.flow) { found.missing_from.has(router.name) })
+    }
+  }
+}
+
 pub spec fn reports(sets: [AnycastSet], address: u32, flow: Flow) -> Bool {
   any set in sets {
     set.address == address and any found in set.disagreements { found.flow == flow }
@@ -112,6 +122,15 @@ fn disagreement_on(members: [Member], flow: Flow) -> Disagreement? {
       })
   }
 
+  claim if result is some(found) {
+    every member in members {
+      (if member.flows.has(flow) { found.known_to.has(member.name) })
+        and (if member.is_intact and not member.flows.has(flow) {
+          found.missing_from.has(member.name)
+        })
+    }
+  }
+
   var known_to = List<Text>(), missing_from = List<Text>()
   for member in members {
     if member.flows.has(flow) {
@@ -158,6 +177,7 @@ fn sorted_addresses(routers: [Router]) -> List<u32> {
 
 fn disagreements_in(routers: [Router], address: u32) -> List<Disagreement> {
   claim every found in result { is_true_of(routers, address, found) }
+  claim every found in result { names_everyone(routers, address, found) }
   claim every flow: Flow {
     if is_disputed(routers, address, flow) {
       any found in result { found.flow == flow }
@@ -174,6 +194,10 @@ pub fn disagreeing_sets(routers: [Router]) -> List<AnycastSet> {
   claim every set in result {
     not set.disagreements.is_empty()
       and every found in set.disagreements { is_true_of(routers, set.address, found) }
+  }
+
+  claim every set in result {
+    every found in set.disagreements { names_everyone(routers, set.address, found) }
   }
 
   claim every address: u32 {
