@@ -8,6 +8,28 @@ const dump_suffix = ".dump"
 
 fn warn(message: Str) { Log.line("ssm-audit: {system.unquoted_line(message)}") }
 
+// The suffix is spelled out in these two, so that a slip in `dump_suffix` can't change them.
+pub spec fn is_dump_name(file_name: [u8]) -> Bool {
+  file_name.ends_with(".dump") and file_name != ".dump"
+}
+
+pub spec fn dump_name(router: Router) -> [u8] { router.name + ".dump" }
+
+// Whether the router holds just what the parser returned for its dump, or else nothing, because the
+// parser couldn't read it.
+pub spec fn is_as_parsed(router: Router) -> Bool {
+  (any Parser.parse(_, file_name) returned dump {
+    file_name == dump_name(router)
+      and router.entries == dump.entries
+      and router.anycast_rps == dump.anycast_rps
+      and router.is_intact == dump.faults.is_empty()
+  })
+    or (Parser.parse(_, dump_name(router)) failed _
+      and router.entries.is_empty()
+      and router.anycast_rps.is_empty()
+      and not router.is_intact)
+}
+
 fn read_router(folder: grants.Readable, file_name: Str, name: Str) -> Router {
   // No entry that the parser returns is dropped, and a refused line is never forgotten.
   claim every Parser.parse returned dump {
@@ -17,6 +39,8 @@ fn read_router(folder: grants.Readable, file_name: Str, name: Str) -> Router {
   }
 
   claim if result.is_intact { Parser.parse returned _ }
+  claim result.name == name
+  claim if file_name == dump_name(result) { is_as_parsed(result) }
 
   dump = Parser.parse(folder, file_name) catch e {
     fault = Fault { line: none, reason: "can't be read: {e.reason}" }
@@ -33,6 +57,10 @@ fn read_router(folder: grants.Readable, file_name: Str, name: Str) -> Router {
 
 // Returns a Router for each NAME.dump, even one that can't be read.
 pub fn read_routers(folder: grants.Readable, file_names: [Text]) -> List<Router> {
+  // Each dump becomes one router, whatever else its name has in it, and nothing else does.
+  claim result.map(dump_name) == file_names.filter(is_dump_name)
+  claim every router in result { is_as_parsed(router) }
+
   var routers = List<Router>()
   for file_name in file_names {
     if file_name.strip_suffix(dump_suffix) is some(name) and not name.is_empty() {

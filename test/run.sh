@@ -28,6 +28,13 @@ expect_exit 1 "$PROGRAM" dumps
 expect_text out '(*, 232.1.1.1/32) at line 1'
 expect_exit 0 "$PROGRAM" --range 239.0.0.0/8 dumps
 
+# A router's name may have dots in it.
+mkdir dotted
+cp dumps/a.dump dotted/
+cp dumps/b.dump dotted/edge-1.lon.dump
+expect_exit 1 "$PROGRAM" dotted
+expect_text out '  edge-1.lon'
+
 # A name that isn't UTF-8 is still read, and a line break in one can't add a line to the report.
 mv dumps/b.dump "$(printf 'dumps/b\377\nforged.dump')"
 expect_exit 1 "$PROGRAM" dumps
