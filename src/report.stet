@@ -3,6 +3,7 @@ import addr
 import printf
 import ./anycast
 import ./routers { Router }
+import ./routes { Entry }
 import ./shared_trees { Range }
 
 pub table Verdict | exit_code: u8 {
@@ -13,10 +14,24 @@ pub table Verdict | exit_code: u8 {
 
 pub data Report { text: Text, verdict: Verdict }
 
-fn dotted(address: u32) -> Text { "{addr.Addr.v4(address)}" }
+spec fn octets(address: u32) -> [u8] {
+  "{address / 0x100_0000}.{address / 0x1_0000 % 256}.{address / 256 % 256}.{address % 256}"
+}
+
+fn dotted(address: u32) -> Text {
+  claim result == octets(address)
+
+  "{addr.Addr.v4(address)}"
+}
 
 // A router is named by its file, so a name could otherwise forge a line of the report.
-fn listed(names: [Text]) -> Text { printf.replace_control_chars(names.join(", ")) }
+fn listed(names: [Text]) -> Text {
+  claim not result.has('\n')
+  claim result == names.join(", ")
+    or names.join(", ").chars.remaining().any(c => c.is_unsafe_to_print())
+
+  printf.replace_control_chars(names.join(", "))
+}
 
 spec fn has_no_shared_trees(routers: [Router], range: Range) -> Bool {
   every router in routers {
@@ -26,18 +41,39 @@ spec fn has_no_shared_trees(routers: [Router], range: Range) -> Bool {
   }
 }
 
+pub spec fn entry_line(entry: Entry) -> [u8] {
+  "    (*, " + octets(entry.group) + "/{entry.prefix_length}) at line {entry.line}"
+}
+
+// The router's name, and a line for each entry to flag. There's nothing if it has none.
+spec fn router_listing(router: Router, range: Range) -> [[u8]] {
+  entries = router.entries.filter(entry => shared_trees.should_flag(range, entry))
+  if entries.is_empty() { [] } else { ["  " + listed([router.name])] + entries.map(entry_line) }
+}
+
+fn router_lines(router: Router, range: Range) -> List<Text> {
+  claim result == router_listing(router, range)
+
+  entries = shared_trees.flagged(router.entries, range)
+  if entries.is_empty() { return [] }
+
+  var lines: List<Text> = ["  {listed([router.name])}"]
+  for entry in entries {
+    lines.push("    (*, {dotted(entry.group)}/{entry.prefix_length}) at line {entry.line}")
+  }
+
+  lines
+}
+
 fn shared_tree_lines(routers: [Router], range: Range) -> List<Text> {
+  claim result == routers.flat_map(router => router_listing(router, range))
   claim result.is_empty() == has_no_shared_trees(routers, range)
 
   var lines = List<Text>()
-  for router in routers {
-    entries = shared_trees.flagged(router.entries, range)
-    if entries.is_empty() { continue }
+  for at, router in routers {
+    invariant lines == routers[..at].flat_map(done => router_listing(done, range))
 
-    lines.push("  {listed([router.name])}")
-    for entry in entries {
-      lines.push("    (*, {dotted(entry.group)}/{entry.prefix_length}) at line {entry.line}")
-    }
+    lines.append(router_lines(router, range))
   }
 
   lines

@@ -54,8 +54,13 @@ fn Range.contains(self, address: u32) -> Bool {
   offset >= 0 and offset >> (32 - @prefix_length) == 0
 }
 
+pub spec fn should_flag(range: Range, entry: Entry) -> Bool {
+  entry.source is :wildcard and is_inside(range, entry.group)
+}
+
 // Returns the entries to flag, in their order.
 pub fn flagged(entries: [Entry], range: Range) -> List<Entry> {
+  claim result == entries.filter(entry => should_flag(range, entry))
   claim every entry in entries {
     if entry.source is :wildcard and is_inside(range, entry.group) { result.has(entry) }
   }
