@@ -1,7 +1,7 @@
 // Audits the routers, and words what was found.
 import addr
 import printf
-import ./anycast
+import ./anycast { AnycastSet, Disagreement }
 import ./routers { Router }
 import ./routes { Entry }
 import ./shared_trees { Range }
@@ -79,28 +79,75 @@ fn shared_tree_lines(routers: [Router], range: Range) -> List<Text> {
   lines
 }
 
-fn anycast_lines(routers: [Router]) -> List<Text> {
-  claim result.is_empty() == anycast.disagreeing_sets(routers).is_empty()
+spec fn disagreement_line(found: Disagreement) -> [u8] {
+  flow = "(" + octets(found.flow.source) + ", " + octets(found.flow.group) + ")"
+  members = "known to " + listed(found.known_to) + "; missing from " + listed(found.missing_from)
+  "    " + flow + " " + members
+}
 
-  var lines = List<Text>()
-  for set in anycast.disagreeing_sets(routers) {
-    lines.push("  {dotted(set.address)}")
-    for found in set.disagreements {
-      flow = "({dotted(found.flow.source)}, {dotted(found.flow.group)})"
-      lines.push(
-        "    {flow} known to {listed(found.known_to)}; missing from {listed(found.missing_from)}"
-      )
-    }
+spec fn set_listing(set: AnycastSet) -> [[u8]] {
+  ["  " + octets(set.address)] + set.disagreements.map(disagreement_line)
+}
+
+fn set_lines(set: AnycastSet) -> List<Text> {
+  claim result == set_listing(set)
+
+  var lines: List<Text> = ["  {dotted(set.address)}"]
+  for found in set.disagreements {
+    flow = "({dotted(found.flow.source)}, {dotted(found.flow.group)})"
+    lines.push(
+      "    {flow} known to {listed(found.known_to)}; missing from {listed(found.missing_from)}"
+    )
   }
 
   lines
 }
 
+fn anycast_lines(routers: [Router]) -> List<Text> {
+  claim result == anycast.disagreeing_sets(routers).flat_map(set_listing)
+  claim result.is_empty() == anycast.disagreeing_sets(routers).is_empty()
+
+  sets = anycast.disagreeing_sets(routers)
+  var lines = List<Text>()
+  for at, set in sets {
+    invariant lines == sets[..at].flat_map(set_listing)
+
+    lines.append(set_lines(set))
+  }
+
+  lines
+}
+
+spec fn section_text(title: [u8], lines: [[u8]]) -> [u8] {
+  title + ":" + if lines.is_empty() { " none\n" } else { "\n" + lines.join("\n") + "\n" }
+}
+
 fn section(title: Str, lines: [Text]) -> Text {
+  claim result == section_text(title, lines)
+
   if lines.is_empty() { "{title}: none\n" } else { "{title}:\n{lines.join("\n")}\n" }
 }
 
+spec fn summary_text(routers: [Router]) -> [u8] {
+  count = decimal_with_commas(routers.size) + if routers.size == 1 { " router" } else { " routers" }
+  damaged = routers.filter(router => not router.is_intact).map(router => router.name)
+  warning = "The audit is incomplete, since these dumps are damaged or unreadable: "
+  "Audited "
+    + count
+    + ".\n"
+    + if damaged.is_empty() { "" } else { warning + listed(damaged) + "\n" }
+}
+
+// The whole report, where `sets` are those whose members disagree.
+pub spec fn report_text(routers: [Router], range: Range, sets: [AnycastSet]) -> [u8] {
+  title = "Routers with shared-tree state in " + octets(range.first) + "/{range.prefix_length}"
+  section_text(title, routers.flat_map(router => router_listing(router, range)))
+    + section_text("Anycast RP sets whose members disagree", sets.flat_map(set_listing))
+    + summary_text(routers)
+}
+
 pub fn audit(routers: [Router], range: Range) -> Report {
+  claim result.text == report_text(routers, range, anycast.disagreeing_sets(routers))
   claim (result.verdict is :incomplete) == routers.any(router => not router.is_intact)
   claim (result.verdict is :clean)
     == (routers.all(router => router.is_intact)
