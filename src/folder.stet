@@ -59,6 +59,12 @@ fn read_router(folder: grants.Readable, file_name: Str, name: Str) -> Router {
 pub fn read_routers(folder: grants.Readable, file_names: [Text]) -> List<Router> {
   // Each dump becomes one router, whatever else its name has in it, and nothing else does.
   claim result.map(dump_name) == file_names.filter(is_dump_name)
+  claim every file_name in file_names {
+    if is_dump_name(file_name) {
+      any router in result { dump_name(router) == file_name }
+    }
+  }
+
   claim every router in result { is_as_parsed(router) }
 
   var routers = List<Router>()

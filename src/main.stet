@@ -2,8 +2,11 @@
 import cli
 import grants
 import io
+import ./anycast
 import ./folder
+import ./parser { Parser }
 import ./report { Verdict }
+import ./routers { Router }
 import ./shared_trees { Range }
 
 // Audits a folder of route-table dumps, each named ROUTER.dump, for shared-tree state inside the
@@ -20,8 +23,51 @@ fn give_up(reason: LogLine) -> u8 {
   io.report(Verdict.incomplete.exit_code, "ssm-audit: {reason}")
 }
 
+// Whether the report on these routers is all that was printed, and this is its exit code.
+spec fn has_reported(routers: [Router], range: Range, exit_code: u8) -> Bool {
+  sets = anycast.disagreeing_sets(routers)
+  is_clean = report.has_no_shared_trees(routers, range) and sets.is_empty()
+  io.printed() == report.report_text(routers, range, sets)
+    and exit_code
+      == if routers.any(router => not router.is_intact) { 2 } else if is_clean { 0 } else { 1 }
+}
+
+// Whether the parser read this dump in full, and it has no wildcard inside the range.
+spec fn was_found_clean(file_name: [u8], range: Range) -> Bool {
+  any Parser.parse(_, parsed) returned dump {
+    parsed == file_name
+      and dump.faults.is_empty()
+      and every entry in dump.entries { not shared_trees.should_flag(range, entry) }
+  }
+}
+
 fn main() -> u8 {
   claim never uses files except [files.read]
+  claim never uses programs
+
+  // Unless it can't start or its output is lost, it reports on the folder and range that were
+  // named.
+  claim cli.read failed _
+    or (result == 2 and (io.list_names failed _ or io.write_stdout failed _))
+    or any cli.read<Options>(_, _, _, _, _) returned options {
+      any folder.read_routers(_, file_names) returned routers {
+        io.list_names(options.folder.path()) returned file_names
+          and if routers.is_empty() {
+            result == 2
+          } else {
+            has_reported(routers, options.range, result)
+          }
+      }
+    }
+
+  // No folder passes for clean with a dump that's unread, is damaged or has an entry to flag.
+  claim cli.read failed _ or result != 0 or any cli.read<Options>(_, _, _, _, _) returned options {
+    any io.list_names(path) returned file_names {
+      path == options.folder.path() and every name in file_names {
+        if folder.is_dump_name(name) { was_found_clean(name, options.range) }
+      }
+    }
+  }
 
   // A second --range would silently replace the first, so it's refused.
   options = cli.read<Options>("ssm-audit", reject_repeats: true) catch e { return cli.report(e) }
@@ -32,6 +78,16 @@ fn main() -> u8 {
   }
 
   outcome = report.audit(routers, options.range)
+  prove if outcome.verdict is :clean {
+    every router in routers { was_found_clean(folder.dump_name(router), options.range) }
+  }
+
+  prove if outcome.verdict is :clean {
+    every name in file_names {
+      if folder.is_dump_name(name) { was_found_clean(name, options.range) }
+    }
+  }
+
   io.write_stdout(outcome.text) catch e { return give_up("the report was cut short: {e}") }
   outcome.verdict.exit_code
 }

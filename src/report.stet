@@ -33,7 +33,7 @@ fn listed(names: [Text]) -> Text {
   printf.replace_control_chars(names.join(", "))
 }
 
-spec fn has_no_shared_trees(routers: [Router], range: Range) -> Bool {
+pub spec fn has_no_shared_trees(routers: [Router], range: Range) -> Bool {
   every router in routers {
     every entry in router.entries {
       not (entry.source is :wildcard and shared_trees.is_inside(range, entry.group))

@@ -23,6 +23,10 @@ printf '(192.0.2.9, 232.1.1.1)\nend\n' > dumps/a.dump
 expect_exit 0 "$PROGRAM" dumps
 expect_text out 'Audited 1 router.'
 
+# A clean report that's lost doesn't pass for one that was delivered.
+expect_exit 2 sh -c '"$PROGRAM" dumps > /dev/full'
+expect_text err 'the report was cut short'
+
 printf '(*, 232.1.1.1)\nend\n' > dumps/b.dump
 expect_exit 1 "$PROGRAM" dumps
 expect_text out '(*, 232.1.1.1/32) at line 1'
