@@ -68,6 +68,11 @@ fn router_lines(router: Router, range: Range) -> List<Text> {
 fn shared_tree_lines(routers: [Router], range: Range) -> List<Text> {
   claim result == routers.flat_map(router => router_listing(router, range))
   claim result.is_empty() == has_no_shared_trees(routers, range)
+  claim every router in routers {
+    every entry in router.entries {
+      if shared_trees.should_flag(range, entry) { result.has(entry_line(entry)) }
+    }
+  }
 
   var lines = List<Text>()
   for at, router in routers {
@@ -106,6 +111,9 @@ fn set_lines(set: AnycastSet) -> List<Text> {
 fn anycast_lines(routers: [Router]) -> List<Text> {
   claim result == anycast.disagreeing_sets(routers).flat_map(set_listing)
   claim result.is_empty() == anycast.disagreeing_sets(routers).is_empty()
+  claim every set in anycast.disagreeing_sets(routers) {
+    every found in set.disagreements { result.has(disagreement_line(found)) }
+  }
 
   sets = anycast.disagreeing_sets(routers)
   var lines = List<Text>()
@@ -122,8 +130,15 @@ spec fn section_text(title: [u8], lines: [[u8]]) -> [u8] {
   title + ":" + if lines.is_empty() { " none\n" } else { "\n" + lines.join("\n") + "\n" }
 }
 
+proof fn join_has_each_line(lines: [[u8]]) {
+  claim every line in lines { lines.join("\n").contains(line) }
+}
+
 fn section(title: Str, lines: [Text]) -> Text {
   claim result == section_text(title, lines)
+  claim every line in lines { result.contains(line) }
+
+  proof join_has_each_line(lines)
 
   if lines.is_empty() { "{title}: none\n" } else { "{title}:\n{lines.join("\n")}\n" }
 }
@@ -148,6 +163,18 @@ pub spec fn report_text(routers: [Router], range: Range, sets: [AnycastSet]) -> 
 
 pub fn audit(routers: [Router], range: Range) -> Report {
   claim result.text == report_text(routers, range, anycast.disagreeing_sets(routers))
+
+  // Whatever the layout, no entry to flag and no disagreement is left out of the text.
+  claim every router in routers {
+    every entry in router.entries {
+      if shared_trees.should_flag(range, entry) { result.text.contains(entry_line(entry)) }
+    }
+  }
+
+  claim every set in anycast.disagreeing_sets(routers) {
+    every found in set.disagreements { result.text.contains(disagreement_line(found)) }
+  }
+
   claim (result.verdict is :incomplete) == routers.any(router => not router.is_intact)
   claim (result.verdict is :clean)
     == (routers.all(router => router.is_intact)
