@@ -2,8 +2,10 @@
 """Tests the Python parser by itself."""
 
 import io
+import itertools
 import sys
 import unittest
+from ipaddress import IPv4Address
 from pathlib import Path
 
 sys.dont_write_bytecode = True
@@ -86,6 +88,23 @@ class ParserTest(unittest.TestCase):
                 self.assertIsNone(dump.faults[-1].line)
                 self.assertLessEqual(set(dump.routes), set(SAMPLE_DUMP.routes))
                 self.assertLessEqual(set(dump.anycast_rps), set(SAMPLE_DUMP.anycast_rps))
+
+    def test_no_wrong_byte_makes_a_line_vanish_or_lets_a_bad_entry_through(self):
+        table = SAMPLE.removesuffix(b"end\n")
+        for at, byte in itertools.product(range(len(table)), range(256)):
+            damaged = table[:at] + bytes([byte]) + table[at + 1 :]
+            dump = parse_bytes(damaged + b"\nend\n")
+
+            # Each line that isn't blank or a comment is an entry, a rendezvous point or a fault.
+            lines = [line for line in damaged.split(b"\n") if line.lstrip()[:1] not in (b"", b"!")]
+            found = len(dump.routes) + len(dump.anycast_rps) + len(dump.faults)
+            self.assertEqual(found, len(lines), damaged)
+
+            # A bad entry would stop the whole audit, where it should only damage this dump.
+            for route in dump.routes:
+                self.assertTrue(IPv4Address(route.group).is_multicast, damaged)
+                self.assertIn(route.prefix_length, range(33), damaged)
+                self.assertTrue(route.source is None or 2**24 <= route.source < 224 << 24, damaged)
 
 
 unittest.main()
