@@ -12,6 +12,8 @@ fn route(source: Source, to: u32 = group, prefix_length: Int = 32) -> Entry {
 }
 
 fn router(name: Str, anycast_rps: [u32], entries: [Entry], is_damaged: Bool = false) -> Router {
+  require entries.all(entry => entry.is_valid())
+
   faults: List<Fault> = if is_damaged { [Fault { line: none, reason: "cut short" }] } else { [] }
   Router(name, Dump { anycast_rps, entries, faults })
 }
