@@ -45,6 +45,9 @@ fn main() -> u8 {
   claim never uses files except [files.read]
   claim never uses programs
 
+  // A bad entry stops the run, so nothing is printed until the last dump has been parsed.
+  claim before Parser.parse(_, _) { io.printed() == "" }
+
   // Unless it can't start or its output is lost, it reports on the folder and range that were
   // named.
   claim cli.read failed _

@@ -30,6 +30,12 @@ fn listed(names: [Text]) -> Text {
   claim result == names.join(", ")
     or names.join(", ").chars.remaining().any(c => c.is_unsafe_to_print())
 
+  // One odd name doesn't cost the others their place: only its unsafe characters are replaced.
+  spec given = names.join(", ").chars.remaining()
+  spec shown = result.chars.remaining()
+  claim shown.size == given.size
+    and every at, c in given { c.is_unsafe_to_print() or shown[at] == c }
+
   printf.replace_control_chars(names.join(", "))
 }
 

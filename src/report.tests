@@ -11,3 +11,8 @@ test "a flagged entry is listed whatever its prefix length, and each time that i
     "    (*, 232.0.255.1/{prefix_length}) at line 1000",
   ]
 }
+
+test listed {
+  ["Zürich 1", "a.b"]      => "Zürich 1, a.b"
+  ["a", "b\nc\u{1b}", "d"] => "a, b\u{fffd}c\u{fffd}, d"
+}
