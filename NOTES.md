@@ -21,6 +21,8 @@
    reported.
 6. An audit that couldn't read every dump in full never passes for a clean one.
 7. The audit changes no file, and the parser reads no folder of mine but the one that I name.
+8. Every ROUTER.dump in the folder is audited, and every finding reaches the report. A disagreement
+   names all of the members that know the source, and all that lack it.
 
 ## Other rules
 - A unicast address is one from 1.0.0.0 to 223.255.255.255. An anycast RP's address has to be one too.
@@ -29,6 +31,8 @@
 - A member with no entry for a group knows no sources for it, so it disagrees with one that knows any.
 - The order of entries, repeated entries and wildcards never make members disagree.
 - Nothing after a dump's `end` is used, and anything there but a comment makes the dump damaged.
+- ROUTER is any name that isn't empty, so edge-1.lon.dump is a dump, and so is a hidden ._core-1.dump.
+  The report shows a control character in a name, or a byte that isn't UTF-8, as U+FFFD.
 - A name in the folder that isn't ROUTER.dump is skipped, with a warning unless it's hidden, and that
   doesn't change the exit code. Subfolders aren't searched, and a folder with no dumps is an error.
 - A dump that isn't a regular file, or is a link to somewhere that the parser may not read, is

@@ -53,20 +53,41 @@ entries are still audited, but its router is never said to be missing a source.
 
 **Checked on every run.** Each entry is checked as it arrives from the parser, for a multicast group,
 a prefix length of at most 32, and a unicast or wildcard source. The parser refuses bad entries
-itself, so one that fails this check is a bug in the parser, and stops the run with exit code 101.
-The parser runs in a sandbox that lets it read only the dump folder and the system's own libraries.
+itself, so one that fails this check is a bug in the parser, and stops the run with exit code 101 and
+no report. The parser runs in a sandbox that lets it write nothing, and read only the dump folder and
+the system's own libraries.
 
-**Proved,** for whatever the parser returns:
+**Proved,** for whatever names the folder's listing gives and whatever the parser returns:
 
-- Only entries that pass that check are audited.
+- That check accepts exactly the entries described above, and only those are audited.
+- The text of `--range` is read as the network that it spells, and only a multicast one is accepted.
+- Each ROUTER.dump in the folder becomes one router, and nothing else does. The router has just the
+  entries and anycast sets that the parser returned for that file, or none if it was unreadable.
 - Among a router's entries, those flagged are exactly the wildcard ones whose group address is
   inside the range.
 - A disagreement is found exactly when one member of a set knows a source for a group, and another
-  member's intact dump lacks it. Each router that it names is a member, and does know or lack it.
-- An audit is clean exactly when all of its dumps are intact and nothing was found.
-- The Stet code changes no file.
+  member's intact dump lacks it. It names every member that knows it and every member that lacks it,
+  and no other router.
+- The report has a line for each flagged entry, under its router, and for each disagreement, under
+  its set, and no other findings. A router's name can't add a line to it.
+- The command prints that report and nothing else on standard output, and only after the last dump
+  has been parsed. It exits with 2 if any dump is damaged or unreadable, or else with 1 if anything
+  was found, or else with 0. It also exits with 2 if the folder can't be listed or has no dumps, or
+  the report can't be written.
+- The Stet code changes no file and runs no other program.
 
-**Only tested:** the Python parser, finding the dumps in the folder, reading `--range`, that a
-disagreement names all of the members concerned, and turning the findings into the report's text and
-the exit code. One test works out the whole report for a random network of 200,000 entries. Four
-million entries take about half a minute.
+**Where the proofs stop.** They start from the options that Stet's library has read, the folder's
+listing and the parser's answers. So they wouldn't notice a parser that lost or misread an entry.
+They say nothing about a run that crashes or runs out of memory, beyond what it may print or change
+first, and they rely on the claims of Stet's libraries.
+
+**Only tested:**
+
+- The Python parser and its glue, src/parser.py, and that they're given the folder that was named.
+  Scripts work out the whole report again for 120 small, odd networks, and for one of 200,000 entries.
+- That the check and the sandbox do stop a faulty parser. test/faulty_parser.py puts one in a copy of
+  the built program.
+- That sets and disagreements are in order, and that none is listed twice, nor any member within one.
+- The messages on standard error, `--help`, and the exit code for a wrong command line.
+
+Four million entries take about half a minute.
