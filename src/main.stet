@@ -92,5 +92,8 @@ fn main() -> u8 {
   }
 
   io.write_stdout(outcome.text) catch e { return give_up("the report was cut short: {e}") }
+
+  // Stated here, this keeps the proof of main's claims short.
+  prove has_reported(routers, options.range, outcome.verdict.exit_code)
   outcome.verdict.exit_code
 }
