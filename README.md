@@ -88,6 +88,7 @@ first, and they rely on the claims of Stet's libraries.
 - That the check and the sandbox do stop a faulty parser. test/faulty_parser.py puts one in a copy of
   the built program.
 - That sets and disagreements are in order, and that none is listed twice, nor any member within one.
-- The messages on standard error, `--help`, and the exit code for a wrong command line.
+- The default range, the messages on standard error, `--help`, and the exit code for a wrong command
+  line.
 
 Four million entries take about half a minute.
