@@ -39,6 +39,14 @@ cp dumps/b.dump dotted/edge-1.lon.dump
 expect_exit 1 "$PROGRAM" dotted
 expect_text out '  edge-1.lon'
 
+# A dump isn't clean if an entry follows a comment and a lone CR, or if zeros have replaced one.
+mkdir hiding
+printf '! saved by hand\r(*, 232.1.1.1)\nend\n' > hiding/a.dump
+printf '(192.0.2.9, 239.1.1.1) in et\0\0\0\0\0\0\0\0\0\0\0\0\0\0\0\0\0\0\0\0\0\0\0h0\nend\n' > hiding/b.dump
+expect_exit 2 "$PROGRAM" hiding
+expect_text err 'a.dump:1: '
+expect_text err 'b.dump:1: '
+
 # A name that isn't UTF-8 is still read, and a line break in one can't add a line to the report.
 mv dumps/b.dump "$(printf 'dumps/b\377\nforged.dump')"
 expect_exit 1 "$PROGRAM" dumps
