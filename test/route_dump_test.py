@@ -23,6 +23,23 @@ end
 SAMPLE_DUMP = Dump(
     [0x0AFF000C], [Route(4, None, 0xE8010100, 24), Route(5, 0xC0000213, 0xEF01010B, 32)], []
 )
+
+# Each kind of line, with each part that the audit ignores, comes before a line that it needs.
+FULL_TABLE = [
+    b"! A comment",
+    b"anycast-rp (10.255.0.12) ! Another",
+    b"(*, 232.1.1.1) in eth0",
+    b"(192.0.2.19, 239.1.1.11) in eth0 out eth1,eth2",
+    b"(*, 232.1.1.2) out eth1 ! A third",
+    b"(*, 232.1.1.3)",
+    b"end ! The last",
+]
+
+# All that an editor, a terminal or Python shows as the end of a line.
+LINE_BREAKS = [
+    *(b"\n", b"\r\n", b"\r\r\n", b"\n\r"),
+    *(character.encode() for character in "\r\v\f\x1c\x1d\x1e\x85\u2028\u2029"),
+]
 SYNTAX = "expected (SOURCE, GROUP), anycast-rp (ADDRESS) or end"
 PREFIX_LENGTH = "the prefix length isn't a number from 0 to 32"
 
@@ -88,6 +105,23 @@ class ParserTest(unittest.TestCase):
                 self.assertIsNone(dump.faults[-1].line)
                 self.assertLessEqual(set(dump.routes), set(SAMPLE_DUMP.routes))
                 self.assertLessEqual(set(dump.anycast_rps), set(SAMPLE_DUMP.anycast_rps))
+
+    def assert_whole_or_damaged(self, contents):
+        """A dump that has no faults has all that FULL_TABLE has."""
+        whole, dump = parse(FULL_TABLE), parse_bytes(contents)
+        self.assertEqual((len(whole.anycast_rps), len(whole.routes), whole.faults), (1, 4, []))
+        if not dump.faults:
+            self.assertEqual(dump, whole, contents)
+
+    def test_no_mix_of_line_breaks_loses_a_line_unnoticed(self):
+        for usual, odd, at in itertools.product(LINE_BREAKS, LINE_BREAKS, range(len(FULL_TABLE))):
+            lines = [line + (odd if i == at else usual) for i, line in enumerate(FULL_TABLE)]
+            self.assert_whole_or_damaged(b"".join(lines))
+
+    def test_no_run_of_zeros_loses_a_line_unnoticed(self):
+        table = b"\n".join(FULL_TABLE)
+        for start, end in itertools.combinations(range(len(table) + 1), 2):
+            self.assert_whole_or_damaged(table[:start] + bytes(end - start) + table[end:])
 
     def test_no_wrong_byte_makes_a_line_vanish_or_lets_a_bad_entry_through(self):
         table = SAMPLE.removesuffix(b"end\n")
