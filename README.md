@@ -45,6 +45,8 @@ reads it:
   multicast address, and the length is from 0 to 32, or 32 if it's left out. The `in` and `out`
   interfaces are optional, and the audit ignores them.
 - `end` comes last, and shows that the dump wasn't cut short.
+- Lines end in LF or CR LF. A line is bad if it has any other line break in the middle, or a zero
+  byte anywhere, even in a comment, since entries could be hidden or lost there.
 
 A dump with a bad line or no `end` is *damaged*, and each fault is reported with its line. Its good
 entries are still audited, but its router is never said to be missing a source.

@@ -62,6 +62,15 @@ def parse_route(line, match):
     return Route(line, source, group, PREFIX_LENGTHS[length_text])
 
 
+def without_comment(line):
+    """Refuses a line that may be several, whose comment or interfaces could hide the others."""
+    if b"\0" in line:
+        raise BadLine("this has a zero byte, so part of the dump may have been lost")
+    if len(line.decode(errors="replace").strip().splitlines()) > 1:
+        raise BadLine("this has a line break that isn't LF or CR LF")
+    return line.partition(b"!")[0].strip()
+
+
 def parse(lines):
     """Returns the Dump in these lines of bytes. A bad line becomes a Fault, and parsing goes on."""
     dump = Dump([], [], [])
@@ -69,12 +78,12 @@ def parse(lines):
     for number, line in enumerate(lines, start=1):
         if number == 1:
             line = line.removeprefix(BYTE_ORDER_MARK)
-        text = line.partition(b"!")[0].strip()
-        if not text:
-            continue
 
         try:
-            if has_ended:
+            text = without_comment(line)
+            if not text:
+                continue
+            elif has_ended:
                 raise BadLine("this comes after the end line")
             elif match := ROUTE.fullmatch(text):
                 dump.routes.append(parse_route(number, match))

@@ -3,6 +3,7 @@
 
 import io
 import itertools
+import re
 import sys
 import unittest
 from ipaddress import IPv4Address
@@ -42,6 +43,8 @@ LINE_BREAKS = [
 ]
 SYNTAX = "expected (SOURCE, GROUP), anycast-rp (ADDRESS) or end"
 PREFIX_LENGTH = "the prefix length isn't a number from 0 to 32"
+ZERO_BYTE = "this has a zero byte, so part of the dump may have been lost"
+LINE_BREAK = "this has a line break that isn't LF or CR LF"
 
 
 def parse_bytes(contents):
@@ -54,6 +57,10 @@ class ParserTest(unittest.TestCase):
 
     def test_a_dump_saved_on_windows(self):
         self.assertEqual(parse_bytes(b"\xef\xbb\xbf" + SAMPLE.replace(b"\n", b"\r\n")), SAMPLE_DUMP)
+
+    def test_a_stray_cr_or_form_feed_at_either_end_of_a_line_is_harmless(self):
+        for line_break in [b"\r\r\n", b"\n\r", b"\n\f"]:
+            self.assertEqual(parse_bytes(SAMPLE.replace(b"\n", line_break)), SAMPLE_DUMP)
 
     def test_the_ends_of_each_range(self):
         self.assertEqual(
@@ -85,6 +92,8 @@ class ParserTest(unittest.TestCase):
             (b"(*, 232.1.1.1) in", SYNTAX),
             # Two entries that have run together mustn't pass for one.
             (b"(*, 232.1.1.1) in eth0(*,232.1.1.2)", SYNTAX),
+            (b"! A comment\r(*, 232.1.1.1)", LINE_BREAK),
+            (b"(*, 232.1.1.1) in et\0h0", ZERO_BYTE),
         ]:
             with self.subTest(line=line[:40]):
                 self.assertEqual(
@@ -129,8 +138,14 @@ class ParserTest(unittest.TestCase):
             damaged = table[:at] + bytes([byte]) + table[at + 1 :]
             dump = parse_bytes(damaged + b"\nend\n")
 
-            # Each line that isn't blank or a comment is an entry, a rendezvous point or a fault.
-            lines = [line for line in damaged.split(b"\n") if line.lstrip()[:1] not in (b"", b"!")]
+            # Each line that isn't blank or a comment is an entry, a rendezvous point or a fault. So
+            # is a comment that has a zero byte, or goes on after a line break.
+            lines = [
+                line
+                for line in damaged.split(b"\n")
+                if line.lstrip()[:1] not in (b"", b"!")
+                or re.search(rb"\0|!.*[\r\v\f\x1c-\x1e].*\S", line)
+            ]
             found = len(dump.routes) + len(dump.anycast_rps) + len(dump.faults)
             self.assertEqual(found, len(lines), damaged)
 
