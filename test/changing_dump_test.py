@@ -1,0 +1,69 @@
+#!/usr/bin/env python3
+"""Changes a dump while the glue, src/parser.py, is reading it.
+
+This calls the glue directly, since a test of the built program couldn't choose the moment.
+"""
+
+import os
+import sys
+import tempfile
+import types
+import unittest
+from collections import namedtuple
+from pathlib import Path
+from unittest import mock
+
+
+class Unreadable(Exception):
+    pass
+
+
+# This stands in for the module that `stet build` writes.
+sys.modules["stet"] = types.SimpleNamespace(
+    Dump=namedtuple("Dump", "anycast_rps entries faults"),
+    Entry=namedtuple("Entry", "source group prefix_length line"),
+    Fault=namedtuple("Fault", "line reason"),
+    Source=types.SimpleNamespace(wildcard=None, host=int),
+    Unreadable=Unreadable,
+)
+sys.dont_write_bytecode = True
+PROJECT = Path(__file__).resolve().parent.parent
+sys.path[:0] = [str(PROJECT / "src"), str(PROJECT / "legacy")]
+
+import parser as glue
+import route_dump
+
+# The lines are of one length, so the start of one table and the rest of another have no bad line.
+# There are too many to be read at once.
+WILDCARD = b"(*, 232.1.1.1)".ljust(255) + b"\n"
+OTHERS = [b"(192.0.2.9, 239.1.%d.%d)" % divmod(n, 256) for n in range(2000)]
+OTHER_LINES = b"".join(line.ljust(255) + b"\n" for line in OTHERS)
+OLD = OTHER_LINES + WILDCARD + b"end\n"
+NEW = WILDCARD + OTHER_LINES + b"end\n"
+
+
+class ChangingDumpTest(unittest.TestCase):
+    def setUp(self):
+        self.folder = self.enterContext(tempfile.TemporaryDirectory(dir="."))
+        self.path = Path(self.folder, "a.dump")
+
+    def parse(self, contents, change=None, at_line=None):
+        self.path.write_bytes(contents)
+        os.utime(self.path, (1_700_000_000, 1_700_000_000))  # It was collected some time ago.
+
+        def lines_of(file):
+            for number, line in enumerate(file, start=1):
+                if number == at_line:
+                    change(self.path)
+                yield line
+
+        real_parse = route_dump.parse
+        with mock.patch.object(route_dump, "parse", lambda file: real_parse(lines_of(file))):
+            return glue.parse(self.folder, self.path.name)
+
+    def test_a_dump_that_is_collected_again_while_it_is_read_is_unreadable(self):
+        with self.assertRaisesRegex(Unreadable, "It changed while it was being read"):
+            self.parse(OLD, lambda path: path.write_bytes(NEW), at_line=1000)
+
+
+unittest.main()
