@@ -4,6 +4,8 @@
 This calls the glue directly, since a test of the built program couldn't choose the moment.
 """
 
+import contextlib
+import itertools
 import os
 import sys
 import tempfile
@@ -40,6 +42,26 @@ OTHERS = [b"(192.0.2.9, 239.1.%d.%d)" % divmod(n, 256) for n in range(2000)]
 OTHER_LINES = b"".join(line.ljust(255) + b"\n" for line in OTHERS)
 OLD = OTHER_LINES + WILDCARD + b"end\n"
 NEW = WILDCARD + OTHER_LINES + b"end\n"
+LONGER = WILDCARD + NEW
+
+
+def rewrite(path, contents):
+    path.write_bytes(contents)
+
+
+def write_in_place(path, contents):
+    with path.open("r+b") as file:
+        file.write(contents)
+
+
+def rename_over(path, contents):
+    path.with_suffix(".new").write_bytes(contents)
+    path.with_suffix(".new").replace(path)
+
+
+def remove_and_write(path, contents):
+    path.unlink()
+    path.write_bytes(contents)
 
 
 class ChangingDumpTest(unittest.TestCase):
@@ -63,7 +85,28 @@ class ChangingDumpTest(unittest.TestCase):
 
     def test_a_dump_that_is_collected_again_while_it_is_read_is_unreadable(self):
         with self.assertRaisesRegex(Unreadable, "It changed while it was being read"):
-            self.parse(OLD, lambda path: path.write_bytes(NEW), at_line=1000)
+            self.parse(OLD, lambda path: rewrite(path, NEW), at_line=1000)
+
+    def test_what_is_returned_is_a_table_that_the_router_really_had(self):
+        for contents, write, at_line in itertools.product(
+            [NEW, LONGER, NEW[: len(NEW) // 2], b"end\n"],
+            [rewrite, write_in_place, rename_over, remove_and_write],
+            [1, 500, 1500, 2002],
+        ):
+            with self.subTest(size=len(contents), write=write.__name__, at_line=at_line):
+                real_tables = [self.parse(OLD), self.parse(contents)]
+                with contextlib.suppress(Unreadable):
+                    dump = self.parse(OLD, lambda path: write(path, contents), at_line)
+                    self.assertTrue(dump in real_tables)
+
+    def test_a_dump_whose_own_bytes_are_left_alone_is_read_in_full(self):
+        for change in [
+            lambda path: rename_over(path, NEW),
+            lambda path: remove_and_write(path, NEW),
+            lambda path: path.chmod(0o600),
+            Path.read_bytes,
+        ]:
+            self.assertTrue(self.parse(OLD, change, at_line=1000) == self.parse(OLD))
 
 
 unittest.main()
