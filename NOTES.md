@@ -37,6 +37,8 @@
   doesn't change the exit code. Subfolders aren't searched, and a folder with no dumps is an error.
 - A dump that isn't a regular file, or is a link to somewhere that the parser may not read, is
   unreadable, and makes the audit incomplete.
+- So is a dump whose size or modification time changes while it's being read. Renaming a new dump over
+  the old one is safe.
 - `--range` takes one network inside 224.0.0.0/4, with a prefix length and no bits set past it.
 - Routers are listed in the order of their files' names, entries in the order of their lines, sets by
   address, and disagreements by group and then source.

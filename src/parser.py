@@ -15,6 +15,12 @@ def to_entry(route):
     return Entry(source, route.group, route.prefix_length, route.line)
 
 
+def version_of(file):
+    # The inode's own change time won't do, since a rename over the file moves it, and is harmless.
+    status = os.fstat(file.fileno())
+    return status.st_size, status.st_mtime_ns
+
+
 def parse(folder, file_name):
     path = os.path.join(folder, file_name).translate(STRAY_BYTES).encode("utf-8", "surrogateescape")
     try:
@@ -22,7 +28,12 @@ def parse(folder, file_name):
         if not stat.S_ISREG(os.stat(path).st_mode):
             raise Unreadable("Not a regular file")
         with open(path, "rb") as file:
+            version = version_of(file)
             dump = route_dump.parse(file)
+
+            # The start of one table and the rest of another can look like a whole dump.
+            if version_of(file) != version:
+                raise Unreadable("It changed while it was being read")
     except OSError as error:
         raise Unreadable(error.strerror) from None
 
