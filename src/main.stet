@@ -51,12 +51,13 @@ fn main() -> u8 {
   // Unless it can't start or its output is lost, it reports on the folder and range that were
   // named.
   claim cli.read failed _
-    or (result == 2 and (io.list_names failed _ or io.write_stdout failed _))
+    or (result == 2 and io.list_names failed _ and io.printed() == "")
+    or (result == 2 and io.write_stdout failed _)
     or any cli.read<Options>(_, _, _, _, _) returned options {
       any folder.read_routers(_, file_names) returned routers {
         io.list_names(options.folder.path()) returned file_names
           and if routers.is_empty() {
-            result == 2
+            result == 2 and io.printed() == ""
           } else {
             has_reported(routers, options.range, result)
           }
