@@ -4,11 +4,20 @@
 - **Does an entry's prefix length widen its group?** The spec speaks of a "group address", so here it
   doesn't: an entry's group is the address as written. With the range 232.0.0.0/8,
   `(*, 232.0.0.0/5)` is flagged, and `(*, 224.0.0.0/4)` isn't, though it covers the range. Likewise
-  239.1.1.0/24 and 239.1.1.0/32 are one group when members are compared.
+  239.1.1.0/24 and 239.1.1.0/32 are one group when members are compared. The risk is a clean audit
+  of a router whose shared tree covers the range: `(*, 232.0.0.0/8)` passes `--range 232.1.0.0/16`.
+  The alternative is to flag every wildcard whose prefix overlaps the range.
 - **Should members be compared on groups inside the source-specific range?** A rendezvous point plays
   no part in those, so a difference there may be harmless. The spec makes no exception, so they are.
 - **Who is in an anycast set?** Here, the routers whose dumps name its address. So a member that has
-  no dump in the folder isn't missed.
+  no dump in the folder isn't missed. The alternative is a list of the routers to expect.
+- **Should a skipped file make the audit incomplete?** Here it doesn't, so that notes can be kept
+  beside the dumps. But core-2.DUMP, core-2.dump.gz or a subfolder of dumps then gets only a warning,
+  and the audit can exit with 0 without those routers. The alternative is to exit with 2.
+- **Should a hidden file count as a dump?** Here it does, so that no router is passed over. But the
+  ._core-1.dump that a Mac may leave beside a dump then makes the audit incomplete until it's removed.
+- **Should a dump's `end` give its number of lines, or a checksum?** It has neither, so a dump that
+  has lost whole lines, or is part of one table and part of another, can pass for a whole one.
 
 ## Rules that must always hold
 1. Every entry that is accepted from the parser has a multicast group, a prefix length of at most 32,
@@ -39,6 +48,8 @@
   unreadable, and makes the audit incomplete.
 - So is a dump whose size or modification time changes while it's being read. Renaming a new dump over
   the old one is safe.
+- If the folder's path has a line feed in it, the parser's sandbox makes every dump unreadable. Naming
+  the folder through a link gets round that.
 - `--range` takes one network inside 224.0.0.0/4, with a prefix length and no bits set past it.
 - Routers are listed in the order of their files' names, entries in the order of their lines, sets by
   address, and disagreements by group and then source.

@@ -28,6 +28,10 @@ The range is 232.0.0.0/8 unless you choose another, as in
 | 0 | Every dump was read in full, and nothing was found. |
 | 1 | Every dump was read in full, and something was found. |
 | 2 | The audit is incomplete or couldn't start. Standard error says why. |
+| 101 | The parser broke or returned a bad entry, so there's no report. |
+
+Only files named ROUTER.dump count as dumps. Any other, such as core-2.dump.gz, is skipped, and
+doesn't change the exit code.
 
 ## The dumps
 
@@ -56,8 +60,8 @@ entries are still audited, but its router is never said to be missing a source.
 **Checked on every run.** Each entry is checked as it arrives from the parser, for a multicast group,
 a prefix length of at most 32, and a unicast or wildcard source. The parser refuses bad entries
 itself, so one that fails this check is a bug in the parser, and stops the run with exit code 101 and
-no report. The parser runs in a sandbox that lets it write nothing, and read only the dump folder and
-the system's own libraries.
+no report. The parser runs in a sandbox that lets it write nothing, and read only the dump folder, its
+own files, and the system's programs and libraries, which on Linux include all of /usr.
 
 **Proved,** for whatever names the folder's listing gives and whatever the parser returns:
 
@@ -79,14 +83,16 @@ the system's own libraries.
 - The Stet code changes no file and runs no other program.
 
 **Where the proofs stop.** They start from the options that Stet's library has read, the folder's
-listing and the parser's answers. So they wouldn't notice a parser that lost or misread an entry.
-They say nothing about a run that crashes or runs out of memory, beyond what it may print or change
-first, and they rely on the claims of Stet's libraries.
+listing and the parser's answers. So they wouldn't notice a parser that lost or misread an entry, or
+took a damaged dump for a whole one. They say nothing about a run that crashes or runs out of memory,
+beyond what it may print or change first, and they rely on the claims of Stet's libraries.
 
 **Only tested:**
 
 - The Python parser and its glue, src/parser.py, and that they're given the folder that was named.
   Scripts work out the whole report again for 120 small, odd networks, and for one of 200,000 entries.
+- That a dump is noticed if it's cut short, has a bad line or a run of zeros, or changes while it's
+  being read. A dump has no checksum, so damage that leaves only good lines isn't noticed.
 - That the check and the sandbox do stop a faulty parser. test/faulty_parser.py puts one in a copy of
   the built program.
 - That sets and disagreements are in order, and that none is listed twice, nor any member within one.
