@@ -85,6 +85,61 @@ test "a damaged dump's good entries are still flagged, and the audit is incomple
   ]
 }
 
+test "a misnamed dump is skipped unread, and the audit is incomplete" {
+  expect run("testdata/dumps", ["core-1.dump", "core-2.DUMP", "core-3.dump.gz"]) == 2
+  expect Stdout.out == """
+    Routers with shared-tree state in 232.0.0.0/8: none
+    Anycast RP sets whose members disagree: none
+    Audited 1 router.
+    The audit is incomplete, since these files look like dumps but were skipped: core-2.DUMP, core-3.dump.gz
+
+    """
+  expect Log.lines == [
+    "ssm-audit: core-2.DUMP: skipped, since it isn't named ROUTER.dump",
+    "ssm-audit: core-3.dump.gz: skipped, since it isn't named ROUTER.dump",
+  ]
+  expect Parser.parse.calls.map(call => call.args.file_name) == ["core-1.dump"]
+}
+
+test "misnamed dumps are listed last, and the other dumps are audited as usual" {
+  names = ["core-1.dump", "core-2.dump", "core-1.Dump", "core-10.dump.1", "Core-2.dump.gz"]
+  expect run("testdata/misnamed", names) == 2
+  expect Stdout.out == """
+    Routers with shared-tree state in 232.0.0.0/8:
+      core-1
+        (*, 232.1.1.1/32) at line 1
+    Anycast RP sets whose members disagree: none
+    Audited 2 routers.
+    The audit is incomplete, since these dumps are damaged or unreadable: core-2
+    The audit is incomplete, since these files look like dumps but were skipped: Core-2.dump.gz, core-1.Dump, core-10.dump.1
+
+    """
+}
+
+test "spare copies, hidden files, notes and subfolders leave the audit clean" {
+  copies = ["core-2.dump.bak", "core-2.dump~", ".core-3.dump.swp"]
+  others = ["notes.txt", "dump.log", "london/core-4.dump"]
+  expect run("testdata/dumps", ["core-2.dump"] + copies + others) == 0
+  expect Stdout.out == """
+    Routers with shared-tree state in 232.0.0.0/8: none
+    Anycast RP sets whose members disagree: none
+    Audited 1 router.
+
+    """
+  expect Log.lines == ["core-2.dump.bak", "core-2.dump~", "dump.log", "london", "notes.txt"].map(
+    name => "ssm-audit: {name}: skipped, since it isn't named ROUTER.dump"
+  )
+}
+
+test "a folder with only a misnamed dump gets no report" {
+  expect run("testdata", ["core-1.dump.gz"]) == 2
+  expect Stdout.out == ""
+  expect Log.lines == [
+    "ssm-audit: core-1.dump.gz: skipped, since it isn't named ROUTER.dump",
+    "ssm-audit: testdata has no file named ROUTER.dump",
+  ]
+}
+
 test "a folder that's missing or has no dumps isn't clean" {
   expect run("nowhere", []) == 2
   expect run("testdata", [".hidden"]) == 2

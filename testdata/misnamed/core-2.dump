@@ -1,0 +1,1 @@
+(*, 239.1.1.1)
