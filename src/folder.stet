@@ -8,12 +8,19 @@ const dump_suffix = ".dump"
 
 fn warn(message: Str) { Log.line("ssm-audit: {system.unquoted_line(message)}") }
 
-// The suffix is spelled out in these two, so that a slip in `dump_suffix` can't change them.
+// The suffix is spelled out in these three, so that a slip in `dump_suffix` can't change them.
 pub spec fn is_dump_name(file_name: [u8]) -> Bool {
   file_name.ends_with(".dump") and file_name != ".dump"
 }
 
 pub spec fn dump_name(router: Router) -> [u8] { router.name + ".dump" }
+
+// Whether the name looks like a dump's, but isn't one of the folder's dumps or a spare copy of one.
+pub spec fn is_misnamed(name: [u8], file_names: [Text]) -> Bool {
+  not name.starts_with(".")
+    and name.lower_ascii().contains(".dump")
+    and not any dump in file_names { is_dump_name(dump) and name.starts_with(dump) }
+}
 
 // Whether the router holds just what the parser returned for its dump, or else nothing, because the
 // parser couldn't read it.

@@ -73,6 +73,14 @@ fn main() -> u8 {
     }
   }
 
+  // No audit passes for complete while the folder has a misnamed dump.
+  claim cli.read failed _ or result == 2 or any cli.read<Options>(_, _, _, _, _) returned options {
+    any io.list_names(path) returned file_names {
+      path == options.folder.path()
+        and every name in file_names { not folder.is_misnamed(name, file_names) }
+    }
+  }
+
   // A second --range would silently replace the first, so it's refused.
   options = cli.read<Options>("ssm-audit", reject_repeats: true) catch e { return cli.report(e) }
   file_names = io.list_names(options.folder.path()) catch e { return give_up("{e}") }

@@ -2,23 +2,28 @@
 """Runs the built program, $PROGRAM, on many small, odd networks, and works out each report again.
 
 No proof covers the parser or its glue, so these have all that either could lose: each prefix length,
-repeated entries, routers in several sets, odd names and damaged dumps. There are few addresses, so
-that routers often share them.
+repeated entries, routers in several sets, odd names, damaged dumps and stray files. There are few
+addresses and names, so that they often meet.
 """
 
 import os
 import random
+import re
 import subprocess
 from collections import namedtuple
 from ipaddress import IPv4Address, IPv4Network
 from pathlib import Path
 
-NETWORKS = 120
+NETWORKS = 200
 NAMES = ["a", "a.b", "a-b", "a.dump", "B", ".hidden", "-x", "192.0.2.1", "edge 1", "Zürich"]
 RANGES = ["232.0.0.0/8", "224.0.0.0/4", "232.0.0.0/7", "232.255.255.255/32"]
 GROUPS = ["224.0.0.0", "231.255.255.255", "232.0.0.0", "232.255.255.255", "233.0.0.0"]
 HOSTS = ["1.0.0.0", "9.0.0.1", "10.0.0.1", "223.255.255.255"]  # In order as numbers, but not as text.
 BAD_LINES = ["(*, 10.0.0.1)", "(*, 232.0.0.0/33)", "(232.0.0.0, 232.0.0.0)", "(*, 232.0."]
+
+# A stray file's name is a stem and an ending. \udc80 is the byte 0x80, which comes before "ü".
+STRAY_STEMS = [*NAMES, "", "A", "Z\udc80", "a\nb"]
+STRAY_ENDINGS = [".DUMP", ".dUmP.1", ".dump.gz", ".dump~", ".dumps", ".dum", "dump", ".txt"]
 
 Entry = namedtuple("Entry", "line source group prefix_length")
 Router = namedtuple("Router", "name anycast_rps entries fault_count")
@@ -50,6 +55,24 @@ def write_router(rng, folder, name):
         lines.append("end")
     (folder / f"{name}.dump").write_bytes(rng.choice(["\n", "\r\n"]).join(lines).encode())
     return Router(name, anycast_rps, entries, fault_count)
+
+
+def write_strays(rng, folder):
+    count = rng.choice([0, 0, 1, 2, 12])
+    strays = {rng.choice(STRAY_STEMS) + rng.choice(STRAY_ENDINGS) for _ in range(count)}
+    for name in sorted(strays):
+        if rng.random() < 0.2:
+            (folder / name).mkdir()
+        else:
+            (folder / name).write_text("(*, 232.0.0.0)\nend\n")
+    return strays
+
+
+def misnamed_dumps(routers, strays):
+    dumps = tuple(f"{router.name}.dump" for router in routers)
+    for name in sorted(strays, key=os.fsencode):
+        if not name.startswith(".") and ".dump" in name.lower() and not name.startswith(dumps):
+            yield re.sub("[\n\udc80]", "\ufffd", name)
 
 
 def shared_tree_lines(routers, ssm_range):
@@ -92,7 +115,7 @@ def section(title, lines):
     return [f"{title}:", *lines] if lines else [f"{title}: none"]
 
 
-def expected_outcome(routers, ssm_range):
+def expected_outcome(routers, strays, ssm_range):
     trees, sets = list(shared_tree_lines(routers, ssm_range)), list(anycast_lines(routers))
     lines = [
         *section(f"Routers with shared-tree state in {ssm_range}", trees),
@@ -101,8 +124,11 @@ def expected_outcome(routers, ssm_range):
     ]
     if damaged := ", ".join(router.name for router in routers if router.fault_count):
         warning = "The audit is incomplete, since these dumps are damaged or unreadable"
-        return 2, [*lines, f"{warning}: {damaged}"]
-    return (1 if trees or sets else 0), lines
+        lines.append(f"{warning}: {damaged}")
+    if misnamed := ", ".join(misnamed_dumps(routers, strays)):
+        warning = "The audit is incomplete, since these files look like dumps but were skipped"
+        lines.append(f"{warning}: {misnamed}")
+    return (2 if damaged or misnamed else 1 if trees or sets else 0), lines
 
 
 exit_codes = set()
@@ -113,13 +139,16 @@ for seed in range(NETWORKS):
     names = sorted(rng.sample(NAMES, rng.randint(1, 5)), key=lambda name: f"{name}.dump")
     routers = [write_router(rng, folder, name) for name in names]
     ssm_range = rng.choice(RANGES)
+    strays = write_strays(rng, folder)
 
     command = [os.environ["PROGRAM"], "--range", ssm_range, folder]
     run = subprocess.run(command, capture_output=True, encoding="utf-8")
-    actual, expected = (run.returncode, run.stdout.splitlines()), expected_outcome(routers, ssm_range)
+    actual = run.returncode, run.stdout.splitlines()
+    expected = expected_outcome(routers, strays, ssm_range)
     assert actual == expected, (seed, actual, expected)
     fault_count = sum(router.fault_count for router in routers)
-    assert len(run.stderr.splitlines()) == fault_count, (seed, run.stderr)
+    skipped_count = sum(not name.startswith(".") for name in strays)
+    assert len(run.stderr.splitlines()) == fault_count + skipped_count, (seed, run.stderr)
     exit_codes.add(run.returncode)
 
 assert exit_codes == {0, 1, 2}, exit_codes
