@@ -11,9 +11,6 @@
   no part in those, so a difference there may be harmless. The spec makes no exception, so they are.
 - **Who is in an anycast set?** Here, the routers whose dumps name its address. So a member that has
   no dump in the folder isn't missed. The alternative is a list of the routers to expect.
-- **Should a skipped file make the audit incomplete?** Here it doesn't, so that notes can be kept
-  beside the dumps. But core-2.DUMP, core-2.dump.gz or a subfolder of dumps then gets only a warning,
-  and the audit can exit with 0 without those routers. The alternative is to exit with 2.
 - **Should a hidden file count as a dump?** Here it does, so that no router is passed over. But the
   ._core-1.dump that a Mac may leave beside a dump then makes the audit incomplete until it's removed.
 - **Should a dump's `end` give its number of lines, or a checksum?** It has neither, so a dump that
@@ -32,6 +29,7 @@
 7. The audit changes no file, and the parser reads no folder of mine but the one that I name.
 8. Every ROUTER.dump in the folder is audited, and every finding reaches the report. A disagreement
    names all of the members that know the source, and all that lack it.
+9. An audit never exits with 0 or 1 while the folder has a misnamed dump.
 
 ## Other rules
 - A unicast address is one from 1.0.0.0 to 223.255.255.255. An anycast RP's address has to be one too.
@@ -42,8 +40,10 @@
 - Nothing after a dump's `end` is used, and anything there but a comment makes the dump damaged.
 - ROUTER is any name that isn't empty, so edge-1.lon.dump is a dump, and so is a hidden ._core-1.dump.
   The report shows a control character in a name, or a byte that isn't UTF-8, as U+FFFD.
-- A name in the folder that isn't ROUTER.dump is skipped, with a warning unless it's hidden, and that
-  doesn't change the exit code. Subfolders aren't searched, and a folder with no dumps is an error.
+- A name in the folder that isn't ROUTER.dump is skipped, with a warning unless it's hidden.
+  Subfolders aren't searched, and a folder with no dumps is an error, and gets no report.
+- Only its name makes something a misnamed dump, so a subfolder named old.dumps is one. Misnamed dumps
+  are listed in the order of their names' bytes, and shown as routers' names are.
 - A dump that isn't a regular file, or is a link to somewhere that the parser may not read, is
   unreadable, and makes the audit incomplete.
 - So is a dump whose size or modification time changes while it's being read. Renaming a new dump over

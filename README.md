@@ -30,8 +30,17 @@ The range is 232.0.0.0/8 unless you choose another, as in
 | 2 | The audit is incomplete or couldn't start. Standard error says why. |
 | 101 | The parser broke or returned a bad entry, so there's no report. |
 
-Only files named ROUTER.dump count as dumps. Any other, such as core-2.dump.gz, is skipped, and
-doesn't change the exit code.
+Only files named ROUTER.dump count as dumps. Any other name is skipped, and is a *misnamed dump* if:
+
+- it doesn't begin with ".", and
+- it has ".dump" in it, in any mix of capital and small letters, and
+- it doesn't begin with the exact file name of a dump in the folder.
+
+So core-2.DUMP and core-3.dump.gz are misnamed, but core-2.dump.bak beside core-2.dump is only a spare
+copy. A misnamed dump isn't read. It makes the audit incomplete, and the report's last line names it.
+
+Other skipped names, such as notes.txt or a subfolder named london, don't change the exit code. So an
+audit can still exit with 0 without a router whose dump is core-4.txt or london/core-4.dump.
 
 ## The dumps
 
@@ -69,17 +78,18 @@ own files, and the system's programs and libraries, which on Linux include all o
 - The text of `--range` is read as the network that it spells, and only a multicast one is accepted.
 - Each ROUTER.dump in the folder becomes one router, and nothing else does. The router has just the
   entries and anycast sets that the parser returned for that file, or none if it was unreadable.
+- The misnamed dumps are exactly the names described above, in the order of their bytes.
 - Among a router's entries, those flagged are exactly the wildcard ones whose group address is
   inside the range.
 - A disagreement is found exactly when one member of a set knows a source for a group, and another
   member's intact dump lacks it. It names every member that knows it and every member that lacks it,
   and no other router.
 - The report has a line for each flagged entry, under its router, and for each disagreement, under
-  its set, and no other findings. A router's name can't add a line to it.
+  its set, and no other findings. It names each misnamed dump. No name can add a line to it.
 - The command prints that report and nothing else on standard output, and only after the last dump
-  has been parsed. It exits with 2 if any dump is damaged or unreadable, or else with 1 if anything
-  was found, or else with 0. It also exits with 2 if the folder can't be listed or has no dumps, or
-  the report can't be written.
+  has been parsed. It exits with 2 if any dump is damaged, unreadable or misnamed, or else with 1 if
+  anything was found, or else with 0. It also exits with 2 if the folder can't be listed or has no
+  dumps, or the report can't be written.
 - The Stet code changes no file and runs no other program.
 
 **Where the proofs stop.** They start from the options that Stet's library has read, the folder's
@@ -90,7 +100,7 @@ beyond what it may print or change first, and they rely on the claims of Stet's 
 **Only tested:**
 
 - The Python parser and its glue, src/parser.py, and that they're given the folder that was named.
-  Scripts work out the whole report again for 120 small, odd networks, and for one of 200,000 entries.
+  Scripts work out the whole report again for 200 small, odd networks, and for one of 200,000 entries.
 - That a dump is noticed if it's cut short, has a bad line or a run of zeros, or changes while it's
   being read. A dump has no checksum, so damage that leaves only good lines isn't noticed.
 - That the check and the sandbox do stop a faulty parser. test/faulty_parser.py puts one in a copy of

@@ -37,6 +37,14 @@ pub spec fn is_as_parsed(router: Router) -> Bool {
       and not router.is_intact)
 }
 
+// Returns the router's name, if this is the name of a dump.
+fn router_name(file_name: Str) -> Str? {
+  claim (result is not none) == is_dump_name(file_name)
+
+  name = try file_name.strip_suffix(dump_suffix)
+  if name.is_empty() { none } else { name }
+}
+
 fn read_router(folder: grants.Readable, file_name: Str, name: Str) -> Router {
   // No entry that the parser returns is dropped, and a refused line is never forgotten.
   claim every Parser.parse returned dump {
@@ -76,7 +84,7 @@ pub fn read_routers(folder: grants.Readable, file_names: [Text]) -> List<Router>
 
   var routers = List<Router>()
   for file_name in file_names {
-    if file_name.strip_suffix(dump_suffix) is some(name) and not name.is_empty() {
+    if router_name(file_name) is some(name) {
       routers.push(read_router(folder, file_name, name))
     } else if not file_name.starts_with(".") {
       warn("{file_name}: skipped, since it isn't named ROUTER{dump_suffix}")
@@ -84,4 +92,50 @@ pub fn read_routers(folder: grants.Readable, file_names: [Text]) -> List<Router>
   }
 
   routers
+}
+
+// Each start of the name is looked up, since a folder may have many thousands of dumps and copies.
+fn starts_with_any(name: [u8], prefixes: Set<List<u8>>) -> Bool {
+  claim result == any prefix in prefixes { name.starts_with(prefix) }
+
+  for end in 0..=name.size {
+    if prefixes.has(name[..end]) { return true }
+  }
+
+  false
+}
+
+// Returns the misnamed dumps, in the order of their bytes.
+pub fn misnamed_dumps(file_names: [Text]) -> List<Text> {
+  claim is_permutation(result, file_names.filter(name => is_misnamed(name, file_names)))
+  claim result.is_empty() == every name in file_names { not is_misnamed(name, file_names) }
+  claim every at in 1..result.size {
+    system.raw_name_bytes(result[at - 1]) <= system.raw_name_bytes(result[at])
+  }
+
+  dump_names = file_names.filter(name => router_name(name) is not none)
+  dumps = Set.of(dump_names.map(name => copy name.bytes))
+  prove every name in file_names {
+    if is_dump_name(name) { dumps.has(name.bytes) }
+  }
+
+  prove every dump in dumps {
+    any name in file_names { is_dump_name(name) and name == dump }
+  }
+
+  prove every name in file_names {
+    starts_with_any(name, dumps)
+      == any dump in file_names { is_dump_name(dump) and name.starts_with(dump) }
+  }
+
+  misnamed = file_names.filter(name => {
+    not name.starts_with(".")
+      and name.bytes.lower_ascii().contains(dump_suffix)
+      and not starts_with_any(name, dumps)
+  })
+
+  prove misnamed == file_names.filter(name => is_misnamed(name, file_names))
+
+  // The listing is sorted as text, which puts a byte that isn't UTF-8 after nearly every character.
+  misnamed.sorted_by(name => system.raw_name_bytes(name))
 }

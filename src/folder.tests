@@ -30,3 +30,22 @@ test "any other file is skipped, with a warning unless it's hidden" {
     "ssm-audit: dump: skipped, since it isn't named ROUTER.dump",
   ]
 }
+
+test "a name is misnamed unless it's hidden, lacks .dump, or begins with a dump's name" {
+  dumps: List<Text> = ["a.dump", "b.dump.dump"]
+  misnamed: Text = each("a.DUMP", "A.dump.1", "ab.dump~", "b.dump.gz", "c.dUmP", "c.dumpster")
+  expect misnamed_dumps(dumps + [misnamed]) == [misnamed]
+
+  other: Text = each("a.dump~", "a.dump.DUMP", "b.dump.dump.1", ".c.DUMP", ".dump", "c.dum", "dump")
+  expect misnamed_dumps(dumps + [other]).is_empty()
+}
+
+test "a copy of a misnamed dump is misnamed too" {
+  expect misnamed_dumps(["a.DUMP", "a.DUMP.bak"]) == ["a.DUMP", "a.DUMP.bak"]
+}
+
+test "misnamed dumps are in the order of their bytes, even those that aren't UTF-8" {
+  low = system.decode_file_name([0x80]) + ".DUMP"
+  high = system.decode_file_name([0xff]) + ".DUMP"
+  expect misnamed_dumps(["a.DUMP", "é.DUMP", low, high]) == ["a.DUMP", low, "é.DUMP", high]
+}

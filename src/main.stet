@@ -24,12 +24,12 @@ fn give_up(reason: LogLine) -> u8 {
 }
 
 // Whether the report on these routers is all that was printed, and this is its exit code.
-spec fn has_reported(routers: [Router], range: Range, exit_code: u8) -> Bool {
+spec fn has_reported(routers: [Router], misnamed: [Text], range: Range, exit_code: u8) -> Bool {
   sets = anycast.disagreeing_sets(routers)
   is_clean = report.has_no_shared_trees(routers, range) and sets.is_empty()
-  io.printed() == report.report_text(routers, range, sets)
-    and exit_code
-      == if routers.any(router => not router.is_intact) { 2 } else if is_clean { 0 } else { 1 }
+  is_incomplete = routers.any(router => not router.is_intact) or not misnamed.is_empty()
+  io.printed() == report.report_text(routers, misnamed, range, sets)
+    and exit_code == if is_incomplete { 2 } else if is_clean { 0 } else { 1 }
 }
 
 // Whether the parser read this dump in full, and it has no wildcard inside the range.
@@ -59,7 +59,7 @@ fn main() -> u8 {
           and if routers.is_empty() {
             result == 2 and io.printed() == ""
           } else {
-            has_reported(routers, options.range, result)
+            has_reported(routers, folder.misnamed_dumps(file_names), options.range, result)
           }
       }
     }
@@ -89,7 +89,8 @@ fn main() -> u8 {
     return give_up("{options.folder} has no file named ROUTER.dump")
   }
 
-  outcome = report.audit(routers, options.range)
+  misnamed = folder.misnamed_dumps(file_names)
+  outcome = report.audit(routers, misnamed, options.range)
   prove if outcome.verdict is :clean {
     every router in routers { was_found_clean(folder.dump_name(router), options.range) }
   }
@@ -103,6 +104,6 @@ fn main() -> u8 {
   io.write_stdout(outcome.text) catch e { return give_up("the report was cut short: {e}") }
 
   // Stated here, this keeps the proof of main's claims short.
-  prove has_reported(routers, options.range, outcome.verdict.exit_code)
+  prove has_reported(routers, misnamed, options.range, outcome.verdict.exit_code)
   outcome.verdict.exit_code
 }

@@ -149,26 +149,53 @@ fn section(title: Str, lines: [Text]) -> Text {
   if lines.is_empty() { "{title}: none\n" } else { "{title}:\n{lines.join("\n")}\n" }
 }
 
-spec fn summary_text(routers: [Router]) -> [u8] {
+spec fn incomplete_line(reason: [u8], names: [Text]) -> [u8] {
+  if names.is_empty() { return "" }
+  "The audit is incomplete, since " + reason + ": " + listed(names) + "\n"
+}
+
+spec fn summary_text(routers: [Router], misnamed: [Text]) -> [u8] {
   count = decimal_with_commas(routers.size) + if routers.size == 1 { " router" } else { " routers" }
   damaged = routers.filter(router => not router.is_intact).map(router => router.name)
-  warning = "The audit is incomplete, since these dumps are damaged or unreadable: "
   "Audited "
     + count
     + ".\n"
-    + if damaged.is_empty() { "" } else { warning + listed(damaged) + "\n" }
+    + incomplete_line("these dumps are damaged or unreadable", damaged)
+    + incomplete_line("these files look like dumps but were skipped", misnamed)
+}
+
+fn summary(routers: [Router], misnamed: [Text]) -> Text {
+  claim result == summary_text(routers, misnamed)
+
+  damaged = routers.filter_map(router => if router.is_intact { none } else { some(router.name) })
+  var text = "Audited {routers.size.with_noun("router", "routers")}.\n"
+  if not damaged.is_empty() {
+    text += "The audit is incomplete, since these dumps are damaged or unreadable: {listed(damaged)}\n"
+  }
+
+  if not misnamed.is_empty() {
+    text += "The audit is incomplete, since these files look like dumps but were skipped: {listed(misnamed)}\n"
+  }
+
+  text
 }
 
 // The whole report, where `sets` are those whose members disagree.
-pub spec fn report_text(routers: [Router], range: Range, sets: [AnycastSet]) -> [u8] {
+pub spec fn report_text(
+  routers: [Router],
+  misnamed: [Text],
+  range: Range,
+  sets: [AnycastSet],
+) -> [u8] {
   title = "Routers with shared-tree state in " + octets(range.first) + "/{range.prefix_length}"
   section_text(title, routers.flat_map(router => router_listing(router, range)))
     + section_text("Anycast RP sets whose members disagree", sets.flat_map(set_listing))
-    + summary_text(routers)
+    + summary_text(routers, misnamed)
 }
 
-pub fn audit(routers: [Router], range: Range) -> Report {
-  claim result.text == report_text(routers, range, anycast.disagreeing_sets(routers))
+// `misnamed` has the files that look like dumps, but weren't read.
+pub fn audit(routers: [Router], misnamed: [Text], range: Range) -> Report {
+  claim result.text == report_text(routers, misnamed, range, anycast.disagreeing_sets(routers))
 
   // Whatever the layout, no entry to flag and no disagreement is left out of the text.
   claim every router in routers {
@@ -181,26 +208,24 @@ pub fn audit(routers: [Router], range: Range) -> Report {
     every found in set.disagreements { result.text.contains(disagreement_line(found)) }
   }
 
-  claim (result.verdict is :incomplete) == routers.any(router => not router.is_intact)
+  claim (result.verdict is :incomplete)
+    == (routers.any(router => not router.is_intact) or not misnamed.is_empty())
   claim (result.verdict is :clean)
     == (routers.all(router => router.is_intact)
+      and misnamed.is_empty()
       and has_no_shared_trees(routers, range)
       and anycast.disagreeing_sets(routers).is_empty())
 
   trees = shared_tree_lines(routers, range)
   disagreements = anycast_lines(routers)
-  damaged = routers.filter_map(router => if router.is_intact { none } else { some(router.name) })
+  is_incomplete = routers.any(router => not router.is_intact) or not misnamed.is_empty()
+  is_clean = trees.is_empty() and disagreements.is_empty()
 
   var text = section("Routers with shared-tree state in {range}", trees)
   text += section("Anycast RP sets whose members disagree", disagreements)
-  text += "Audited {routers.size.with_noun("router", "routers")}.\n"
-  if not damaged.is_empty() {
-    text += "The audit is incomplete, since these dumps are damaged or unreadable: {listed(damaged)}\n"
-    return Report { text, verdict: :incomplete }
-  }
-
+  text += summary(routers, misnamed)
   Report {
     text,
-    verdict: if trees.is_empty() and disagreements.is_empty() { :clean } else { :flagged },
+    verdict: if is_incomplete { :incomplete } else if is_clean { :clean } else { :flagged },
   }
 }
