@@ -1,4 +1,4 @@
-// Finds shared-tree state inside the source-specific range.
+// Finds shared-tree state inside the source-specific range, and wider trees that cover it.
 import addr
 import ./routes { Entry }
 
@@ -75,4 +75,64 @@ pub fn flagged(entries: [Entry], range: Range) -> List<Entry> {
   }
 
   entries.filter(entry => entry.source is :wildcard and range.contains(entry.group))
+}
+
+// Whether the address has the same first `prefix_length` bits as the entry's group address.
+pub spec fn is_in_prefix(entry: Entry, address: Int) -> Bool {
+  0 <= entry.prefix_length <= 32
+    and address >> (32 - entry.prefix_length) == Int(entry.group) >> (32 - entry.prefix_length)
+}
+
+// A prefix has no gaps, so it takes in the range if it has both of the range's ends.
+pub spec fn is_wider(range: Range, entry: Entry) -> Bool {
+  entry.source is :wildcard
+    and not is_inside(range, entry.group)
+    and is_in_prefix(entry, range.first)
+    and is_in_prefix(entry, range.first + (1 << (32 - range.prefix_length)) - 1)
+}
+
+// No wildcard that shares an address with the range is passed over, and nothing else is picked.
+pub proof fn overlap_is_flagged_or_wider(range: Range, entry: Entry) {
+  require entry.is_valid()
+  claim (should_flag(range, entry) or is_wider(range, entry))
+    == (entry.source is :wildcard
+      and any address: u32 { is_inside(range, address) and is_in_prefix(entry, address) })
+
+  claim not (should_flag(range, entry) and is_wider(range, entry))
+
+  prove every address: u32 {
+    if entry.source is :wildcard and is_inside(range, address) and is_in_prefix(entry, address) {
+      should_flag(range, entry) or is_wider(range, entry)
+    }
+  } by {
+    prefixes_nest(range, entry, address)
+  }
+}
+
+// If two prefixes share an address, one of them takes in the other.
+proof fn prefixes_nest(range: Range, entry: Entry, address: u32) {
+  claim if entry.source is :wildcard
+      and is_inside(range, address)
+      and is_in_prefix(entry, address) {
+    should_flag(range, entry) or is_wider(range, entry)
+  } by bits
+}
+
+fn Range.has_wider(self, entry: Entry) -> Bool {
+  require entry.is_valid()
+  claim result == is_wider(self, entry) by bits
+
+  host_bits = 32 - entry.prefix_length
+  entry.source is :wildcard
+    and not @contains(entry.group)
+    and entry.prefix_length < @prefix_length
+    and Int(entry.group) >> host_bits == Int(@first) >> host_bits
+}
+
+// Returns the wider entries, in their order.
+pub fn wider(entries: [Entry], range: Range) -> List<Entry> {
+  proved require entries.all(entry => entry.is_valid())
+  claim result == entries.filter(entry => is_wider(range, entry))
+
+  entries.filter(entry => range.has_wider(entry))
 }

@@ -25,6 +25,27 @@ test "the widest and the narrowest range" {
   expect not is_flagged(:wildcard, each(0xef01_0100, 0xef01_0102), 32, narrowest)
 }
 
+fn is_found_wider(source: routes.Source, group: u32, prefix_length: Int, range: Str) -> Bool {
+  entry = Entry { source, group, prefix_length, line: 1 }
+  if not entry.is_valid() { panic("the test's entry is invalid") }
+  not wider([entry], Range.read(range) else panic("it's a range")).is_empty()
+}
+
+test "a wildcard outside the range is wider once its prefix is short enough to take the range in" {
+  length = each(0..=32)
+  expect is_found_wider(:wildcard, 0xe909_0909, length, "232.0.0.0/8") == (length <= 7)
+  expect is_found_wider(:wildcard, 0xe7ff_ffff, length, "232.0.0.0/8") == (length <= 4)
+  expect is_found_wider(:wildcard, 0xe800_0000, length, "232.1.0.0/16") == (length <= 15)
+  expect is_found_wider(:wildcard, 0xe801_0100, length, "232.1.1.1/32") == (length <= 31)
+}
+
+test "an entry isn't wider if its group is inside the range, or it names its source" {
+  length = each(0..=32)
+  expect not is_found_wider(:wildcard, 0xe800_0000, length, "232.0.0.0/8")
+  expect not is_found_wider(:wildcard, 0xefff_ffff, length, "224.0.0.0/4")
+  expect not is_found_wider(:host(0xc000_0209), 0xe000_0000, length, "232.0.0.0/8")
+}
+
 test "a range is read as it's printed" {
   expect Range.read("232.0.0.0/8") == standard_range
   expect "{standard_range}" == "232.0.0.0/8"
