@@ -3,6 +3,7 @@
 Reads a folder of IPv4 multicast route-table dumps, one for each router, and lists:
 
 - each router that holds shared-tree state, `(*, G)`, inside the source-specific range
+- each router that holds a wider shared tree, which covers the whole range from outside it
 - each anycast rendezvous-point (RP) set whose members know different sources for a group
 
 ## Running it
@@ -23,10 +24,21 @@ Python 3.11 or later and a C compiler.
 The range is 232.0.0.0/8 unless you choose another, as in
 `tmp/main --range 239.0.0.0/8 testdata/dumps`.
 
+A wildcard entry is *flagged* if its group address is inside the range, however short its prefix. It's
+*wider* if its group address is outside, but its prefix takes in the range, as `(*, 232.0.0.0/8)` does
+with `--range 232.1.0.0/16`. If there are wider entries, they get a section between those two:
+
+    Routers with a wider shared tree that covers 232.1.0.0/16:
+      edge-1
+        (*, 232.0.0.0/8) at line 1
+
+A wider entry may be an ordinary catch-all, such as `(*, 224.0.0.0/4)`, so it never changes the exit
+code.
+
 | Exit code | Meaning |
 |-|-|
-| 0 | Every dump was read in full, and nothing was found. |
-| 1 | Every dump was read in full, and something was found. |
+| 0 | Every dump was read in full, and there's no flagged entry or disagreement. |
+| 1 | Every dump was read in full, and there's a flagged entry or a disagreement. |
 | 2 | The audit is incomplete or couldn't start. Standard error says why. |
 | 101 | The parser broke or returned a bad entry, so there's no report. |
 
@@ -80,16 +92,18 @@ own files, and the system's programs and libraries, which on Linux include all o
   entries and anycast sets that the parser returned for that file, or none if it was unreadable.
 - The misnamed dumps are exactly the names described above, in the order of their bytes.
 - Among a router's entries, those flagged are exactly the wildcard ones whose group address is
-  inside the range.
+  inside the range. The wider ones are exactly the other wildcards whose prefix shares an address with
+  the range, and each of those takes in all of it.
 - A disagreement is found exactly when one member of a set knows a source for a group, and another
   member's intact dump lacks it. It names every member that knows it and every member that lacks it,
   and no other router.
-- The report has a line for each flagged entry, under its router, and for each disagreement, under
-  its set, and no other findings. It names each misnamed dump. No name can add a line to it.
+- The report has one line for each flagged or wider entry, under its router in that section, and for
+  each disagreement, under its set, and no other findings. It names each misnamed dump. No name can add
+  a line to it.
 - The command prints that report and nothing else on standard output, and only after the last dump
   has been parsed. It exits with 2 if any dump is damaged, unreadable or misnamed, or else with 1 if
-  anything was found, or else with 0. It also exits with 2 if the folder can't be listed or has no
-  dumps, or the report can't be written.
+  there's a flagged entry or a disagreement, or else with 0. It also exits with 2 if the folder can't
+  be listed or has no dumps, or the report can't be written.
 - The Stet code changes no file and runs no other program.
 
 **Where the proofs stop.** They start from the options that Stet's library has read, the folder's

@@ -51,16 +51,30 @@ pub spec fn entry_line(entry: Entry) -> [u8] {
   "    (*, " + octets(entry.group) + "/{entry.prefix_length}) at line {entry.line}"
 }
 
-// The router's name, and a line for each entry to flag. There's nothing if it has none.
-spec fn router_listing(router: Router, range: Range) -> [[u8]] {
-  entries = router.entries.filter(entry => shared_trees.should_flag(range, entry))
+// The two sections that list shared trees.
+type TreeKind = flagged | wider
+
+spec fn is_listed_as(kind: TreeKind, range: Range, entry: Entry) -> Bool {
+  match kind {
+    :flagged => shared_trees.should_flag(range, entry)
+    :wider => shared_trees.is_wider(range, entry)
+  }
+}
+
+// The router's name, and a line for each entry of this kind. There's nothing if it has none.
+spec fn router_listing(router: Router, range: Range, kind: TreeKind) -> [[u8]] {
+  entries = router.entries.filter(entry => is_listed_as(kind, range, entry))
   if entries.is_empty() { [] } else { ["  " + listed([router.name])] + entries.map(entry_line) }
 }
 
-fn router_lines(router: Router, range: Range) -> List<Text> {
-  claim result == router_listing(router, range)
+fn router_lines(router: Router, range: Range, kind: TreeKind) -> List<Text> {
+  claim result == router_listing(router, range, kind)
 
-  entries = shared_trees.flagged(router.entries, range)
+  entries = match kind {
+    :flagged => shared_trees.flagged(router.entries, range)
+    :wider => shared_trees.wider(router.entries, range)
+  }
+
   if entries.is_empty() { return [] }
 
   var lines: List<Text> = ["  {listed([router.name])}"]
@@ -71,20 +85,20 @@ fn router_lines(router: Router, range: Range) -> List<Text> {
   lines
 }
 
-fn shared_tree_lines(routers: [Router], range: Range) -> List<Text> {
-  claim result == routers.flat_map(router => router_listing(router, range))
-  claim result.is_empty() == has_no_shared_trees(routers, range)
+fn shared_tree_lines(routers: [Router], range: Range, kind: TreeKind) -> List<Text> {
+  claim result == routers.flat_map(router => router_listing(router, range, kind))
+  claim if kind is :flagged { result.is_empty() == has_no_shared_trees(routers, range) }
   claim every router in routers {
     every entry in router.entries {
-      if shared_trees.should_flag(range, entry) { result.has(entry_line(entry)) }
+      if is_listed_as(kind, range, entry) { result.has(entry_line(entry)) }
     }
   }
 
   var lines = List<Text>()
   for at, router in routers {
-    invariant lines == routers[..at].flat_map(done => router_listing(done, range))
+    invariant lines == routers[..at].flat_map(done => router_listing(done, range, kind))
 
-    lines.append(router_lines(router, range))
+    lines.append(router_lines(router, range, kind))
   }
 
   lines
@@ -149,6 +163,28 @@ fn section(title: Str, lines: [Text]) -> Text {
   if lines.is_empty() { "{title}: none\n" } else { "{title}:\n{lines.join("\n")}\n" }
 }
 
+spec fn range_text(range: Range) -> [u8] { octets(range.first) + "/{range.prefix_length}" }
+
+spec fn wider_section_text(routers: [Router], range: Range) -> [u8] {
+  lines = routers.flat_map(router => router_listing(router, range, :wider))
+  if lines.is_empty() { return "" }
+  section_text("Routers with a wider shared tree that covers " + range_text(range), lines)
+}
+
+// Unlike the other sections, this one is left out if it's empty.
+fn wider_section(routers: [Router], range: Range) -> Text {
+  claim result == wider_section_text(routers, range)
+  claim every router in routers {
+    every entry in router.entries {
+      if shared_trees.is_wider(range, entry) { result.contains(entry_line(entry)) }
+    }
+  }
+
+  lines = shared_tree_lines(routers, range, :wider)
+  if lines.is_empty() { return "" }
+  section("Routers with a wider shared tree that covers {range}", lines)
+}
+
 spec fn incomplete_line(reason: [u8], names: [Text]) -> [u8] {
   if names.is_empty() { return "" }
   "The audit is incomplete, since " + reason + ": " + listed(names) + "\n"
@@ -187,8 +223,9 @@ pub spec fn report_text(
   range: Range,
   sets: [AnycastSet],
 ) -> [u8] {
-  title = "Routers with shared-tree state in " + octets(range.first) + "/{range.prefix_length}"
-  section_text(title, routers.flat_map(router => router_listing(router, range)))
+  title = "Routers with shared-tree state in " + range_text(range)
+  section_text(title, routers.flat_map(router => router_listing(router, range, :flagged)))
+    + wider_section_text(routers, range)
     + section_text("Anycast RP sets whose members disagree", sets.flat_map(set_listing))
     + summary_text(routers, misnamed)
 }
@@ -197,10 +234,16 @@ pub spec fn report_text(
 pub fn audit(routers: [Router], misnamed: [Text], range: Range) -> Report {
   claim result.text == report_text(routers, misnamed, range, anycast.disagreeing_sets(routers))
 
-  // Whatever the layout, no entry to flag and no disagreement is left out of the text.
+  // Whatever the layout, no flagged or wider entry and no disagreement is left out of the text.
   claim every router in routers {
     every entry in router.entries {
       if shared_trees.should_flag(range, entry) { result.text.contains(entry_line(entry)) }
+    }
+  }
+
+  claim every router in routers {
+    every entry in router.entries {
+      if shared_trees.is_wider(range, entry) { result.text.contains(entry_line(entry)) }
     }
   }
 
@@ -216,12 +259,13 @@ pub fn audit(routers: [Router], misnamed: [Text], range: Range) -> Report {
       and has_no_shared_trees(routers, range)
       and anycast.disagreeing_sets(routers).is_empty())
 
-  trees = shared_tree_lines(routers, range)
+  trees = shared_tree_lines(routers, range, :flagged)
   disagreements = anycast_lines(routers)
   is_incomplete = routers.any(router => not router.is_intact) or not misnamed.is_empty()
   is_clean = trees.is_empty() and disagreements.is_empty()
 
   var text = section("Routers with shared-tree state in {range}", trees)
+  text += wider_section(routers, range)
   text += section("Anycast RP sets whose members disagree", disagreements)
   text += summary(routers, misnamed)
   Report {

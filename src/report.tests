@@ -5,7 +5,7 @@ test "a flagged entry is listed whatever its prefix length, and each time that i
   entry = Entry { source: :wildcard, group: 0xe800_ff01, prefix_length, line: 9 }
   entries: List<Entry> = [entry, Entry { ..entry, line: 1000 }]
   router = Router("edge-1", Dump { anycast_rps: [], entries, faults: [] })
-  expect shared_tree_lines([router], shared_trees.standard_range) == [
+  expect shared_tree_lines([router], shared_trees.standard_range, :flagged) == [
     "  edge-1",
     "    (*, 232.0.255.1/{prefix_length}) at line 9",
     "    (*, 232.0.255.1/{prefix_length}) at line 1000",

@@ -75,15 +75,24 @@ def misnamed_dumps(routers, strays):
             yield re.sub("[\n\udc80]", "\ufffd", name)
 
 
-def shared_tree_lines(routers, ssm_range):
+def is_flagged(entry, ssm_range):
+    return IPv4Address(entry.group) in IPv4Network(ssm_range)
+
+
+def is_wider(entry, ssm_range):
+    prefix = IPv4Network((entry.group, entry.prefix_length), strict=False)
+    return not is_flagged(entry, ssm_range) and prefix.supernet_of(IPv4Network(ssm_range))
+
+
+def shared_tree_lines(routers, ssm_range, is_listed):
     for router in routers:
-        flagged = [
+        lines = [
             f"    (*, {entry.group}/{entry.prefix_length}) at line {entry.line}"
             for entry in router.entries
-            if entry.source == "*" and IPv4Address(entry.group) in IPv4Network(ssm_range)
+            if entry.source == "*" and is_listed(entry, ssm_range)
         ]
-        if flagged:
-            yield from [f"  {router.name}", *flagged]
+        if lines:
+            yield from [f"  {router.name}", *lines]
 
 
 def disagreement_lines(members):
@@ -116,9 +125,12 @@ def section(title, lines):
 
 
 def expected_outcome(routers, strays, ssm_range):
-    trees, sets = list(shared_tree_lines(routers, ssm_range)), list(anycast_lines(routers))
+    trees = list(shared_tree_lines(routers, ssm_range, is_flagged))
+    wider = list(shared_tree_lines(routers, ssm_range, is_wider))
+    sets = list(anycast_lines(routers))
     lines = [
         *section(f"Routers with shared-tree state in {ssm_range}", trees),
+        *([f"Routers with a wider shared tree that covers {ssm_range}:", *wider] if wider else []),
         *section("Anycast RP sets whose members disagree", sets),
         "Audited 1 router." if len(routers) == 1 else f"Audited {len(routers)} routers.",
     ]

@@ -1,0 +1,2 @@
+(*, 232.0.0.0/8)
+end

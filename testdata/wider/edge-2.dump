@@ -1,0 +1,2 @@
+(*, 239.0.0.0/8)
+end
