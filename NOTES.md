@@ -24,11 +24,9 @@ None.
 - A unicast address is one from 1.0.0.0 to 223.255.255.255. An anycast RP's address has to be one too.
 - A number with a leading zero is refused, in an address or a prefix length.
 - A group may have bits set past its prefix length, and is reported as written.
-- An entry's prefix is all the addresses that share the first LENGTH bits of its group address. A
-  wildcard entry is wider if its group address is outside the range and its prefix takes in the range.
-  One whose group address is inside is only flagged, however short its prefix.
-- Wider entries have their own section, which is left out if there are none. It has the form and order
-  of the flagged entries, includes a damaged dump's good entries, and never changes the exit code.
+- An entry's prefix is all the addresses that share the first LENGTH bits of its group address.
+- Wider entries have the form and order of the flagged ones, and include a damaged dump's good
+  entries. With none, their section is left out, heading and all.
 - A set's members are the routers whose dumps name its address, so one with no dump isn't missed.
 - Members are compared on every group, inside the range too, and by the group's address alone. So
   239.1.1.0/24 and 239.1.1.0/32 are one group.

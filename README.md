@@ -26,7 +26,7 @@ The range is 232.0.0.0/8 unless you choose another, as in
 
 A wildcard entry is *flagged* if its group address is inside the range, however short its prefix. It's
 *wider* if its group address is outside, but its prefix takes in the range, as `(*, 232.0.0.0/8)` does
-with `--range 232.1.0.0/16`. If there are wider entries, they get a section between those two:
+with `--range 232.1.0.0/16`. If there are wider entries, they get a section after the flagged ones:
 
     Routers with a wider shared tree that covers 232.1.0.0/16:
       edge-1
