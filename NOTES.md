@@ -19,6 +19,10 @@ None.
 9. An audit never exits with 0 or 1 while the folder has a misnamed dump.
 10. Every wildcard entry whose prefix shares an address with the range is in the report exactly once,
     as flagged or as wider. No other entry is listed as either.
+11. With an inventory, an audit exits with 0 or 1 only if every listed router's dump was read in full,
+    and with 0 only if the routers and their sets are exactly those listed.
+12. A valid inventory only adds lines to the report, and never lowers the exit code.
+13. A printed inventory, given back with the same folder, is accepted and shows no difference.
 
 ## Other rules
 - A unicast address is one from 1.0.0.0 to 223.255.255.255. An anycast RP's address has to be one too.
@@ -27,7 +31,8 @@ None.
 - An entry's prefix is all the addresses that share the first LENGTH bits of its group address.
 - Wider entries have the form and order of the flagged ones, and include a damaged dump's good
   entries. With none, their section is left out, heading and all.
-- A set's members are the routers whose dumps name its address, so one with no dump isn't missed.
+- A set's members are the routers whose dumps name its address, even with an inventory. Without one,
+  a router that has no dump isn't missed.
 - Members are compared on every group, inside the range too, and by the group's address alone. So
   239.1.1.0/24 and 239.1.1.0/32 are one group.
 - A member with no entry for a group knows no sources for it, so it disagrees with one that knows any.
@@ -50,3 +55,10 @@ None.
 - `--range` takes one network inside 224.0.0.0/4, with a prefix length and no bits set past it.
 - Routers are listed in the order of their files' names, entries in the order of their lines, sets by
   address, and disagreements by group and then source.
+- A router with no dump comes where its dump would, so a missing core-4 comes before core. It's named
+  on standard error too, as every other reason for exit code 2 is.
+- The white space that a name in an inventory can't hold is all of Unicode's, such as a no-break space.
+  A name may be `end`, `router` or `anycast-rp`.
+- An inventory may begin with a byte-order mark, as a dump may. Every faulty line in it is reported, and
+  no dump is read if it's refused.
+- The inventory may be a pipe. If it's inside the folder, its name is treated like any other there.
