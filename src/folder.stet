@@ -4,7 +4,7 @@ import system
 import ./parser { Dump, Fault, Parser }
 import ./routers { Router }
 
-const dump_suffix = ".dump"
+pub const dump_suffix = ".dump"
 
 fn warn(message: Str) { Log.line("ssm-audit: {system.unquoted_line(message)}") }
 
