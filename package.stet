@@ -4,4 +4,4 @@ foreign src/parser sandboxed
 
 // All that this program may access. If its code needs more, stet check says what to add.
 limits src/main.stet
-  may read $1
+  may read $1, $--inventory

@@ -204,8 +204,15 @@ pub proof fn none_means_as_listed(routers: [Router], inventory: Inventory) {
   }
 }
 
+pub spec fn has_missing(differences: [Difference]) -> Bool {
+  any difference in differences { difference.findings.has(:no_dump) }
+}
+
 // Returns the names of the routers that have no dump, in their order.
 pub fn missing_routers(differences: [Difference]) -> List<Text> {
+  claim result.is_empty() == not has_missing(differences)
+  claim every name: Text { result.has(name) == reports(differences, name, :no_dump) }
+
   differences
     .filter(difference => difference.findings.has(:no_dump))
     .map(difference => difference.name)

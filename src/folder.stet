@@ -8,6 +8,19 @@ pub const dump_suffix = ".dump"
 
 fn warn(message: Str) { Log.line("ssm-audit: {system.unquoted_line(message)}") }
 
+pub fn warn_of_faults(file_name: Str, faults: [Fault]) {
+  for fault in faults {
+    place = if fault.line is some(line) { "{file_name}:{line}" } else { "{file_name}" }
+    warn("{place}: {fault.reason}")
+  }
+}
+
+pub fn warn_of_missing(names: [Text]) {
+  for name in names {
+    warn("{name}{dump_suffix}: missing, though its router is in the inventory")
+  }
+}
+
 // The suffix is spelled out in these three, so that a slip in `dump_suffix` can't change them.
 pub spec fn is_dump_name(file_name: [u8]) -> Bool {
   file_name.ends_with(".dump") and file_name != ".dump"
@@ -62,11 +75,7 @@ fn read_router(folder: grants.Readable, file_name: Str, name: Str) -> Router {
     Dump { anycast_rps: [], entries: [], faults: [fault] }
   }
 
-  for fault in dump.faults {
-    place = if fault.line is some(line) { "{file_name}:{line}" } else { "{file_name}" }
-    warn("{place}: {fault.reason}")
-  }
-
+  warn_of_faults(file_name, dump.faults)
   Router(name, dump)
 }
 

@@ -1,5 +1,6 @@
 // Reads an inventory, which says what routers there should be, and which anycast sets each is in.
 import addr
+import io
 import ./parser { Fault }
 import ./routes
 
@@ -115,4 +116,16 @@ pub fn parse(contents: [u8]) -> Inventory {
 
   if not faults.is_empty() { fail Invalid { faults } }
   Inventory { sets }
+}
+
+pub fn read(path: Path) -> Inventory {
+  claim if succeeds {
+    any io.read(from, _) returned contents { from == path and identical(result, parse(contents)) }
+  }
+
+  contents = io.read(path) catch e {
+    fail Invalid { faults: [Fault { line: none, reason: "can't be read: {e.reason}" }] }
+  }
+
+  parse(contents)
 }

@@ -1,9 +1,11 @@
-// ssm-audit [--range NETWORK] FOLDER
+// ssm-audit [--range NETWORK] [--inventory FILE] FOLDER
 import cli
 import grants
 import io
 import ./anycast
+import ./differences { Difference }
 import ./folder
+import ./inventories { Inventory }
 import ./parser { Parser }
 import ./report { Verdict }
 import ./routers { Router }
@@ -15,21 +17,52 @@ import ./shared_trees { Range }
 data Options {
   folder: cli.File,
   range: Range = shared_trees.standard_range,  // the source-specific range
+  inventory: cli.File?,  // also check that the routers and their anycast sets are those in FILE
 }
 
-Options is cli.Cli { folder as "FOLDER", range as "--range NETWORK" }
+Options is cli.Cli {
+  folder as "FOLDER", range as "--range NETWORK", inventory as "--inventory FILE"
+}
 
 fn give_up(reason: LogLine) -> u8 {
   io.report(Verdict.incomplete.exit_code, "ssm-audit: {reason}")
 }
 
 // Whether the report on these routers is all that was printed, and this is its exit code.
-spec fn has_reported(routers: [Router], misnamed: [Text], range: Range, exit_code: u8) -> Bool {
+spec fn has_reported(
+  routers: [Router],
+  misnamed: [Text],
+  range: Range,
+  differing: List<Difference>?,
+  exit_code: u8,
+) -> Bool {
   sets = anycast.disagreeing_sets(routers)
-  is_clean = report.has_no_shared_trees(routers, range) and sets.is_empty()
-  is_incomplete = routers.any(router => not router.is_intact) or not misnamed.is_empty()
-  io.printed() == report.report_text(routers, misnamed, range, sets)
+  is_clean = report.has_no_shared_trees(routers, range)
+    and sets.is_empty()
+    and (differing else []).is_empty()
+  is_incomplete = routers.any(router => not router.is_intact)
+    or not misnamed.is_empty()
+    or differences.has_missing(differing else [])
+  io.printed() == report.report_text(routers, misnamed, range, sets, differing)
     and exit_code == if is_incomplete { 2 } else if is_clean { 0 } else { 1 }
+}
+
+// The same, for the range and any inventory that the options name.
+spec fn has_audited(options: Options, routers: [Router], misnamed: [Text], exit_code: u8) -> Bool {
+  if options.inventory is some(file) {
+    any inventories.read(path) returned inventory {
+      path == file.path()
+        and has_reported(
+          routers,
+          misnamed,
+          options.range,
+          differences.find(routers, inventory),
+          exit_code,
+        )
+    }
+  } else {
+    has_reported(routers, misnamed, options.range, none, exit_code)
+  }
 }
 
 // Whether the parser read this dump in full, and it has no wildcard inside the range.
@@ -48,9 +81,10 @@ fn main() -> u8 {
   // A bad entry stops the run, so nothing is printed until the last dump has been parsed.
   claim before Parser.parse(_, _) { io.printed() == "" }
 
-  // Unless it can't start or its output is lost, it reports on the folder and range that were
-  // named.
+  // Unless it can't start or its output is lost, it reports on the folder, range and inventory
+  // that were named.
   claim cli.read failed _
+    or (result == 2 and inventories.read failed _ and io.printed() == "")
     or (result == 2 and io.list_names failed _ and io.printed() == "")
     or (result == 2 and io.write_stdout failed _)
     or any cli.read<Options>(_, _, _, _, _) returned options {
@@ -59,7 +93,7 @@ fn main() -> u8 {
           and if routers.is_empty() {
             result == 2 and io.printed() == ""
           } else {
-            has_reported(routers, folder.misnamed_dumps(file_names), options.range, result)
+            has_audited(options, routers, folder.misnamed_dumps(file_names), result)
           }
       }
     }
@@ -81,8 +115,16 @@ fn main() -> u8 {
     }
   }
 
-  // A second --range would silently replace the first, so it's refused.
+  // A second --range or --inventory would silently replace the first, so it's refused.
   options = cli.read<Options>("ssm-audit", reject_repeats: true) catch e { return cli.report(e) }
+  var inventory: Inventory? = none
+  if options.inventory is some(file) {
+    inventory = inventories.read(file.path()) catch e {
+      folder.warn_of_faults(file.text(), e.faults)
+      return Verdict.incomplete.exit_code
+    }
+  }
+
   file_names = io.list_names(options.folder.path()) catch e { return give_up("{e}") }
   routers = folder.read_routers(grants.readable(options.folder.path()), file_names)
   if routers.is_empty() {
@@ -90,7 +132,9 @@ fn main() -> u8 {
   }
 
   misnamed = folder.misnamed_dumps(file_names)
-  outcome = report.audit(routers, misnamed, options.range)
+  differing = inventory.map(listed => differences.find(routers, listed))
+  folder.warn_of_missing(differences.missing_routers(differing else []))
+  outcome = report.audit(routers, misnamed, options.range, differing)
   prove if outcome.verdict is :clean {
     every router in routers { was_found_clean(folder.dump_name(router), options.range) }
   }
@@ -104,6 +148,6 @@ fn main() -> u8 {
   io.write_stdout(outcome.text) catch e { return give_up("the report was cut short: {e}") }
 
   // Stated here, this keeps the proof of main's claims short.
-  prove has_reported(routers, misnamed, options.range, outcome.verdict.exit_code)
+  prove has_audited(options, routers, misnamed, outcome.verdict.exit_code)
   outcome.verdict.exit_code
 }

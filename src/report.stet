@@ -2,6 +2,7 @@
 import addr
 import printf
 import ./anycast { AnycastSet, Disagreement }
+import ./differences { Difference, Finding }
 import ./routers { Router }
 import ./routes { Entry }
 import ./shared_trees { Range }
@@ -185,6 +186,57 @@ fn wider_section(routers: [Router], range: Range) -> Text {
   section("Routers with a wider shared tree that covers {range}", lines)
 }
 
+spec fn finding_line(finding: Finding) -> [u8] {
+  match finding {
+    :no_dump => "    has no dump"
+    :unlisted => "    isn't in the inventory"
+    :should_be_in(address) => "    should be in anycast set " + octets(address)
+    :should_not_be_in(address) => "    shouldn't be in anycast set " + octets(address)
+    :not_compared_in(address) => "    wasn't compared in anycast set " + octets(address)
+  }
+}
+
+spec fn difference_listing(difference: Difference) -> [[u8]] {
+  ["  " + listed([difference.name])] + difference.findings.map(finding_line)
+}
+
+fn describe(finding: Finding) -> Text {
+  claim "    " + result == finding_line(finding)
+
+  match finding {
+    :no_dump => "has no dump"
+    :unlisted => "isn't in the inventory"
+    :should_be_in(address) => "should be in anycast set {dotted(address)}"
+    :should_not_be_in(address) => "shouldn't be in anycast set {dotted(address)}"
+    :not_compared_in(address) => "wasn't compared in anycast set {dotted(address)}"
+  }
+}
+
+fn difference_lines(difference: Difference) -> List<Text> {
+  claim result == difference_listing(difference)
+
+  var lines: List<Text> = ["  {listed([difference.name])}"]
+  for finding in difference.findings { lines.push("    {describe(finding)}") }
+  lines
+}
+
+spec fn inventory_section_text(differing: [Difference]) -> [u8] {
+  section_text("Routers that differ from the inventory", differing.flat_map(difference_listing))
+}
+
+fn inventory_section(differing: [Difference]) -> Text {
+  claim result == inventory_section_text(differing)
+
+  var lines = List<Text>()
+  for at, difference in differing {
+    invariant lines == differing[..at].flat_map(difference_listing)
+
+    lines.append(difference_lines(difference))
+  }
+
+  section("Routers that differ from the inventory", lines)
+}
+
 spec fn incomplete_line(reason: [u8], names: [Text]) -> [u8] {
   if names.is_empty() { return "" }
   "The audit is incomplete, since " + reason + ": " + listed(names) + "\n"
@@ -216,23 +268,45 @@ fn summary(routers: [Router], misnamed: [Text]) -> Text {
   text
 }
 
+fn missing_line(missing: [Text]) -> Text {
+  claim result == incomplete_line("these routers have no dump", missing)
+
+  if missing.is_empty() { return "" }
+  "The audit is incomplete, since these routers have no dump: {listed(missing)}\n"
+}
+
+// The sections that don't depend on an inventory, where `sets` are those whose members disagree.
+spec fn dump_sections_text(routers: [Router], range: Range, sets: [AnycastSet]) -> [u8] {
+  title = "Routers with shared-tree state in " + range_text(range)
+  section_text(title, routers.flat_map(router => router_listing(router, range, :flagged)))
+    + wider_section_text(routers, range)
+    + section_text("Anycast RP sets whose members disagree", sets.flat_map(set_listing))
+}
+
 // The whole report, where `sets` are those whose members disagree.
 pub spec fn report_text(
   routers: [Router],
   misnamed: [Text],
   range: Range,
   sets: [AnycastSet],
+  differing: List<Difference>?,
 ) -> [u8] {
-  title = "Routers with shared-tree state in " + range_text(range)
-  section_text(title, routers.flat_map(router => router_listing(router, range, :flagged)))
-    + wider_section_text(routers, range)
-    + section_text("Anycast RP sets whose members disagree", sets.flat_map(set_listing))
+  dump_sections_text(routers, range, sets)
+    + (if differing is some(found) { inventory_section_text(found) } else { "" })
     + summary_text(routers, misnamed)
+    + incomplete_line("these routers have no dump", differences.missing_routers(differing else []))
 }
 
-// `misnamed` has the files that look like dumps, but weren't read.
-pub fn audit(routers: [Router], misnamed: [Text], range: Range) -> Report {
-  claim result.text == report_text(routers, misnamed, range, anycast.disagreeing_sets(routers))
+// `misnamed` has the files that look like dumps, but weren't read. `differing` has the routers that
+// differ from the inventory, or is none if there's no inventory.
+pub fn audit(
+  routers: [Router],
+  misnamed: [Text],
+  range: Range,
+  differing: List<Difference>?,
+) -> Report {
+  claim result.text
+    == report_text(routers, misnamed, range, anycast.disagreeing_sets(routers), differing)
 
   // Whatever the layout, no flagged or wider entry and no disagreement is left out of the text.
   claim every router in routers {
@@ -252,24 +326,47 @@ pub fn audit(routers: [Router], misnamed: [Text], range: Range) -> Report {
   }
 
   claim (result.verdict is :incomplete)
-    == (routers.any(router => not router.is_intact) or not misnamed.is_empty())
+    == (routers.any(router => not router.is_intact)
+      or not misnamed.is_empty()
+      or differences.has_missing(differing else []))
   claim (result.verdict is :clean)
     == (routers.all(router => router.is_intact)
       and misnamed.is_empty()
       and has_no_shared_trees(routers, range)
-      and anycast.disagreeing_sets(routers).is_empty())
+      and anycast.disagreeing_sets(routers).is_empty()
+      and (differing else []).is_empty())
 
   trees = shared_tree_lines(routers, range, :flagged)
   disagreements = anycast_lines(routers)
-  is_incomplete = routers.any(router => not router.is_intact) or not misnamed.is_empty()
-  is_clean = trees.is_empty() and disagreements.is_empty()
+  missing = differences.missing_routers(differing else [])
+  is_incomplete =
+    routers.any(router => not router.is_intact) or not misnamed.is_empty() or not missing.is_empty()
+  is_clean = trees.is_empty() and disagreements.is_empty() and (differing else []).is_empty()
 
   var text = section("Routers with shared-tree state in {range}", trees)
   text += wider_section(routers, range)
   text += section("Anycast RP sets whose members disagree", disagreements)
+  if differing is some(found) { text += inventory_section(found) }
   text += summary(routers, misnamed)
+  text += missing_line(missing)
   Report {
     text,
     verdict: if is_incomplete { :incomplete } else if is_clean { :clean } else { :flagged },
   }
+}
+
+// An inventory leaves every line of the report as it was, and never lowers the exit code.
+pub proof fn inventory_only_adds(
+  routers: [Router],
+  misnamed: [Text],
+  range: Range,
+  differing: List<Difference>,
+) {
+  spec plain = audit(routers, misnamed, range, none)
+  spec checked = audit(routers, misnamed, range, differing)
+  spec sections = dump_sections_text(routers, range, anycast.disagreeing_sets(routers))
+  spec ending = summary_text(routers, misnamed)
+  claim plain.text == sections + ending and sections.ends_with("\n") and ending.ends_with("\n")
+  claim checked.text.starts_with(sections + inventory_section_text(differing) + ending)
+  claim checked.verdict.exit_code >= plain.verdict.exit_code
 }

@@ -133,5 +133,12 @@ class FaultyParserTest(unittest.TestCase):
             with self.subTest(action=action):
                 self.assert_denied(action, "--range", "232.0.0.0/8")
 
+    def test_the_parser_can_read_neither_the_inventory_nor_its_folder(self):
+        (self.home / "plans").mkdir()
+        (self.home / "plans/net.txt").write_text("router a\nrouter b\nend\n")
+        for action in ["open('plans/net.txt')", "os.listdir('plans')"]:
+            with self.subTest(action=action):
+                self.assert_denied(action, "--inventory", "plans/net.txt")
+
 
 unittest.main()

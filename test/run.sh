@@ -32,6 +32,17 @@ expect_exit 1 "$PROGRAM" dumps
 expect_text out '(*, 232.1.1.1/32) at line 1'
 expect_exit 0 "$PROGRAM" --range 239.0.0.0/8 dumps
 
+# An inventory may be in the folder, outside it or a pipe, but can't be a folder.
+mkdir listed
+cp dumps/a.dump listed/
+printf 'router a\nend\n' | tee net.txt > listed/net.txt
+expect_exit 0 "$PROGRAM" --inventory listed/net.txt listed
+expect_exit 0 "$PROGRAM" listed --inventory "$PWD/net.txt"
+expect_exit 0 sh -c 'cat net.txt | "$PROGRAM" --inventory /dev/stdin listed'
+expect_text out 'Routers that differ from the inventory: none'
+expect_exit 2 "$PROGRAM" --inventory dumps listed
+expect_text err "dumps: can't be read: it's a folder"
+
 # A router's name may have dots in it.
 mkdir dotted
 cp dumps/a.dump dotted/
