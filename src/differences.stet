@@ -204,6 +204,13 @@ pub proof fn none_means_as_listed(routers: [Router], inventory: Inventory) {
   }
 }
 
+// A folder's routers have different names, since their files do.
+pub proof fn own_inventory_matches(routers: [Router]) {
+  require routers.all_distinct(router => router.name)
+  claim is_as_listed(routers, inventories.of(routers))
+  claim find(routers, inventories.of(routers)).is_empty()
+}
+
 pub spec fn has_missing(differences: [Difference]) -> Bool {
   any difference in differences { difference.findings.has(:no_dump) }
 }

@@ -1,7 +1,8 @@
-// Reads an inventory, which says what routers there should be, and which anycast sets each is in.
+// Reads and writes an inventory, which lists the routers and the anycast sets that each is in.
 import addr
 import io
 import ./parser { Fault }
+import ./routers { Router }
 import ./routes
 
 // The addresses of each listed router's anycast sets, by its name.
@@ -128,4 +129,31 @@ pub fn read(path: Path) -> Inventory {
   }
 
   parse(contents)
+}
+
+fn sets_of(router: Router) -> List<u32> {
+  claim every address: u32 { result.has(address) == router.anycast_rps.has(address) }
+  claim every at in 1..result.size { result[at - 1] < result[at] }
+
+  var sets = router.anycast_rps.sorted()
+  sets.dedup()
+  sets
+}
+
+// Lists the routers as they are, in their order.
+pub fn of(routers: [Router]) -> Inventory {
+  Inventory { sets: Map.of(routers, router => (router.name, sets_of(router))) }
+}
+
+// It only reads back if `can_hold_name` is true of every name.
+pub fn Inventory.text(self) -> Text {
+  var text = ""
+  for name, sets in @sets {
+    text += "router {name}"
+    if not sets.is_empty() { text += " anycast-rp" }
+    for address in sets { text += " {addr.Addr.v4(address)}" }
+    text += "\n"
+  }
+
+  text + "end\n"
 }

@@ -1,3 +1,6 @@
+import ./differences
+import ./parser { Dump }
+
 const sample = """
   ! London
   router core-1 anycast-rp 10.255.0.12 10.255.0.2
@@ -94,4 +97,23 @@ test "an inventory that lists no router is refused" {
 test "an inventory that's cut short anywhere is refused" {
   reason = "there's no end line, so the inventory may have been cut short"
   expect faults_in(sample.bytes[..each(0..sample.size)]).last() == Fault { line: none, reason }
+}
+
+// The parser returns no other address for a set.
+type Unicast = u32 where 0x0100_0000 <= it < 0xe000_0000
+
+test "a written inventory reads back just if it can hold the name, and then shows no difference" (
+  name: Text,
+  sets: List<Unicast>,
+  is_first: Bool,
+) {
+  drawn = Router(name, Dump { anycast_rps: sets.map(set => u32(set)), entries: [], faults: [] })
+  other = Router("{name}-2", Dump { anycast_rps: [0x0aff_0001], entries: [], faults: [] })
+  all: List<Router> = if is_first { [drawn, other] } else { [other, drawn] }
+  read_back = parse(of(all).text()) catch _ {
+    expect not can_hold_name(name)
+    return
+  }
+
+  expect differences.find(all, read_back).is_empty() == can_hold_name(name)
 }

@@ -1,7 +1,8 @@
-// ssm-audit [--range NETWORK] [--inventory FILE] FOLDER
+// ssm-audit [--range NETWORK] [--inventory FILE | --print-inventory] FOLDER
 import cli
 import grants
 import io
+import system
 import ./anycast
 import ./differences { Difference }
 import ./folder
@@ -18,6 +19,7 @@ data Options {
   folder: cli.File,
   range: Range = shared_trees.standard_range,  // the source-specific range
   inventory: cli.File?,  // also check that the routers and their anycast sets are those in FILE
+  print_inventory: Bool,  // print the folder's inventory in place of a report
 }
 
 Options is cli.Cli {
@@ -74,6 +76,47 @@ spec fn was_found_clean(file_name: [u8], range: Range) -> Bool {
   }
 }
 
+fn refuse_to_print(reason: Str, names: [Text]) -> u8 {
+  give_up(system.unquoted_line("no inventory was printed, since {reason}: {names.join(", ")}"))
+}
+
+spec fn is_printable(routers: [Router], misnamed: [Text]) -> Bool {
+  misnamed.is_empty()
+    and every router in routers { router.is_intact and inventories.can_hold_name(router.name) }
+}
+
+// Whether these routers' inventory is all that was printed, or else it was rightly refused.
+spec fn has_printed_inventory(routers: [Router], misnamed: [Text], exit_code: u8) -> Bool {
+  if is_printable(routers, misnamed) {
+    exit_code == 0 and io.printed() == inventories.of(routers).text()
+  } else {
+    exit_code == 2 and io.printed() == ""
+  }
+}
+
+fn print_inventory(routers: [Router], misnamed: [Text]) -> u8 {
+  claim (result == 2 and io.write_stdout failed _)
+    or has_printed_inventory(routers, misnamed, result)
+
+  damaged = routers.filter(router => not router.is_intact).map(router => router.name)
+  if not damaged.is_empty() {
+    return refuse_to_print("these dumps are damaged or unreadable", damaged)
+  }
+
+  if not misnamed.is_empty() {
+    return refuse_to_print("these files look like dumps but were skipped", misnamed)
+  }
+
+  unfit = routers.map(router => router.name).filter(name => not inventories.can_hold_name(name))
+  if not unfit.is_empty() { return refuse_to_print("it can't hold these names", unfit) }
+
+  io.write_stdout(inventories.of(routers).text()) catch e {
+    return give_up("the inventory was cut short: {e}")
+  }
+
+  0
+}
+
 fn main() -> u8 {
   claim never uses files except [files.read]
   claim never uses programs
@@ -88,19 +131,25 @@ fn main() -> u8 {
     or (result == 2 and io.list_names failed _ and io.printed() == "")
     or (result == 2 and io.write_stdout failed _)
     or any cli.read<Options>(_, _, _, _, _) returned options {
-      any folder.read_routers(_, file_names) returned routers {
-        io.list_names(options.folder.path()) returned file_names
-          and if routers.is_empty() {
-            result == 2 and io.printed() == ""
-          } else {
-            has_audited(options, routers, folder.misnamed_dumps(file_names), result)
-          }
+      if options.print_inventory and options.inventory is not none {
+        result == 2 and io.printed() == ""
+      } else {
+        any folder.read_routers(_, file_names) returned routers {
+          io.list_names(options.folder.path()) returned file_names
+            and if routers.is_empty() {
+              result == 2 and io.printed() == ""
+            } else if options.print_inventory {
+              has_printed_inventory(routers, folder.misnamed_dumps(file_names), result)
+            } else {
+              has_audited(options, routers, folder.misnamed_dumps(file_names), result)
+            }
+        }
       }
     }
 
-  // No folder passes for clean with a dump that's unread, is damaged or has an entry to flag.
+  // No audit passes for clean with a dump that's unread, is damaged or has an entry to flag.
   claim cli.read failed _ or result != 0 or any cli.read<Options>(_, _, _, _, _) returned options {
-    any io.list_names(path) returned file_names {
+    options.print_inventory or any io.list_names(path) returned file_names {
       path == options.folder.path() and every name in file_names {
         if folder.is_dump_name(name) { was_found_clean(name, options.range) }
       }
@@ -117,6 +166,10 @@ fn main() -> u8 {
 
   // A second --range or --inventory would silently replace the first, so it's refused.
   options = cli.read<Options>("ssm-audit", reject_repeats: true) catch e { return cli.report(e) }
+  if options.print_inventory and options.inventory is not none {
+    return give_up("--print-inventory can't be used with --inventory")
+  }
+
   var inventory: Inventory? = none
   if options.inventory is some(file) {
     inventory = inventories.read(file.path()) catch e {
@@ -132,6 +185,8 @@ fn main() -> u8 {
   }
 
   misnamed = folder.misnamed_dumps(file_names)
+  if options.print_inventory { return print_inventory(routers, misnamed) }
+
   differing = inventory.map(listed => differences.find(routers, listed))
   folder.warn_of_missing(differences.missing_routers(differing else []))
   outcome = report.audit(routers, misnamed, options.range, differing)

@@ -1,6 +1,7 @@
 // These tests run main with the real parser, which reads the dumps in testdata/. The folder's
 // listing comes from the fake disk, so each test says which files are in it.
 import system { FakeDisk, FakeEnv, FakeLog, FakeStdout }
+import ./parser { Dump }
 
 with Env = FakeEnv.new(),
   Fs, Disk, FileInfo = FakeDisk.new(),
@@ -351,4 +352,55 @@ test "a folder with no dumps gets no report, even with an inventory" {
   expect run_with_inventory("testdata", [".hidden"], "router core-1\nend\n") == 2
   expect Stdout.out == ""
   expect Log.lines == ["ssm-audit: testdata has no file named ROUTER.dump"]
+}
+
+test "a printed inventory has each set once, by address, whatever the findings or the range" {
+  names = ["core-2.dump", "core-10.dump", "core.dump", "core.dump.bak"]
+  range = each("232.0.0.0/8", "239.0.0.0/8")
+  expect run("testdata/unlisted", names, ["--print-inventory", "--range", range]) == 0
+  expect Stdout.out == """
+    router core-10 anycast-rp 10.255.0.2
+    router core-2 anycast-rp 9.0.0.1 10.255.0.2 10.255.0.10
+    router core
+    end
+
+    """
+}
+
+test "no inventory is printed if a dump is damaged" {
+  expect run("testdata/cut-short", ["core-1.dump", "core-2.dump"], ["--print-inventory"]) == 2
+  expect Stdout.out == ""
+  expect Log.lines == [
+    "ssm-audit: core-2.dump: there's no end line, so the dump may have been cut short",
+    "ssm-audit: no inventory was printed, since these dumps are damaged or unreadable: core-2",
+  ]
+}
+
+test "no inventory is printed if a dump is misnamed" {
+  expect run("testdata/dumps", ["core-1.dump", "core-2.DUMP"], ["--print-inventory"]) == 2
+  expect Stdout.out == ""
+  expect Log.lines.last()
+    == "ssm-audit: no inventory was printed, since these files look like dumps but were skipped: core-2.DUMP"
+}
+
+test "no inventory is printed for a folder with no dumps, or along with --inventory" {
+  Fs.files["net.txt"] = copy "router core-1\nend\n".bytes
+  expect run("testdata", [".hidden"], ["--print-inventory"]) == 2
+  expect run("testdata/dumps", ["core-1.dump"], ["--print-inventory", "--inventory", "net.txt"])
+    == 2
+  expect Stdout.out == ""
+  expect Log.lines == [
+    "ssm-audit: testdata has no file named ROUTER.dump",
+    "ssm-audit: --print-inventory can't be used with --inventory",
+  ]
+}
+
+test "no inventory is printed if it can't hold a router's name" {
+  name: Text = each("edge 1", "edge!1", "edge\u{a0}", "a\nend", system.decode_file_name([0xff]))
+  Parser.parse.answer_next(Dump { anycast_rps: [], entries: [], faults: [] })
+  expect run("testdata/dumps", ["{name}.dump"], ["--print-inventory"]) == 2
+  expect Stdout.out == ""
+  expect Log.lines == [
+    "ssm-audit: no inventory was printed, since it can't hold these names: {system.unquoted_line(name)}",
+  ]
 }

@@ -26,6 +26,8 @@ expect_text out 'Audited 1 router.'
 # A clean report that's lost doesn't pass for one that was delivered.
 expect_exit 2 sh -c '"$PROGRAM" dumps > /dev/full'
 expect_text err 'the report was cut short'
+expect_exit 2 sh -c '"$PROGRAM" --print-inventory dumps > /dev/full'
+expect_text err 'the inventory was cut short'
 
 printf '(*, 232.1.1.1)\nend\n' > dumps/b.dump
 expect_exit 1 "$PROGRAM" dumps

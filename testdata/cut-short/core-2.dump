@@ -1,0 +1,1 @@
+anycast-rp (10.255.0.1)
