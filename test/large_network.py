@@ -1,6 +1,8 @@
 #!/usr/bin/env python3
 """Runs the built program, $PROGRAM, on a random network, and works out its whole report again.
 
+It's then checked against its printed inventory, with half of the routers renamed in that.
+
 The optional arguments are the number of routers and the number of entries that each has.
 """
 
@@ -27,13 +29,14 @@ def random_entry():
 
 
 Path("dumps").mkdir()
-tree_lines, anycast_lines = [], []
+tree_lines, anycast_lines, rps = [], [], {}
 for first in range(0, ROUTERS, MEMBERS_PER_SET):
     rp = IPv4Address("10.0.0.1") + first
     entries = [random_entry() for _ in range(ENTRIES)]
     known = {}
     for number in range(first, min(first + MEMBERS_PER_SET, ROUTERS)):
         name = f"r{number:06}"
+        rps[name] = rp
         kept = [entry for entry in entries if rng.random() > 0.002]
         rng.shuffle(kept)
         table = "".join(f"({source}, {group}) in eth0\n" for source, group in kept)
@@ -56,15 +59,38 @@ for first in range(0, ROUTERS, MEMBERS_PER_SET):
         lacking = ", ".join(name for name in known if (group, source) not in known[name])
         anycast_lines.append(f"    ({source}, {group}) known to {having}; missing from {lacking}")
 
-expected = [
+sections = [
     f"Routers with shared-tree state in {SSM_RANGE}:",
     *tree_lines,
     "Anycast RP sets whose members disagree:",
     *anycast_lines,
-    f"Audited {ROUTERS:,} routers.",
 ]
-command = [os.environ["PROGRAM"], "--range", str(SSM_RANGE), "dumps"]
-run = subprocess.run(command, capture_output=True, text=True)
-assert (run.returncode, run.stderr) == (1, ""), (run.returncode, run.stderr)
-for actual_line, expected_line in zip(run.stdout.splitlines(), expected, strict=True):
-    assert actual_line == expected_line, (actual_line, expected_line)
+summary = f"Audited {ROUTERS:,} routers."
+
+
+def check(options, exit_code, expected, warning_count=0):
+    command = [os.environ["PROGRAM"], "--range", str(SSM_RANGE), *options, "dumps"]
+    run = subprocess.run(command, capture_output=True, text=True)
+    warnings = run.stderr.splitlines()
+    assert (run.returncode, len(warnings)) == (exit_code, warning_count), (run.returncode, warnings)
+    for actual_line, expected_line in zip(run.stdout.splitlines(), expected, strict=True):
+        assert actual_line == expected_line, (actual_line, expected_line)
+
+
+check([], 1, [*sections, summary])
+
+inventory = [f"router {name} anycast-rp {rp}" for name, rp in rps.items()]
+check(["--print-inventory"], 0, [*inventory, "end"])
+
+sections.append("Routers that differ from the inventory:")
+missing = []
+for at, (name, rp) in list(enumerate(rps.items()))[::2]:
+    missing.append(f"{name}b")
+    inventory[at] = inventory[at].replace(name, missing[-1])
+    sections += [f"  {name}", "    isn't in the inventory", f"    shouldn't be in anycast set {rp}"]
+    sections += [f"  {missing[-1]}", "    has no dump", f"    wasn't compared in anycast set {rp}"]
+
+rng.shuffle(inventory)
+Path("net.txt").write_text("\n".join([*inventory, "end"]))
+last_line = f"The audit is incomplete, since these routers have no dump: {', '.join(missing)}"
+check(["--inventory", "net.txt"], 2, [*sections, summary, last_line], len(missing))

@@ -3,7 +3,8 @@
 
 No proof covers the parser or its glue, so these have all that either could lose: each prefix length,
 repeated entries, routers in several sets, odd names, damaged dumps and stray files. There are few
-addresses and names, so that they often meet.
+addresses and names, so that they often meet. Each network is also checked against an inventory that's
+nearly right, and against the one that the program prints for it.
 """
 
 import os
@@ -120,18 +121,72 @@ def anycast_lines(routers):
             yield from [f"  {rp}", *lines]
 
 
+def write_inventory(rng, path, routers):
+    inventory = {router.name: set(router.anycast_rps) for router in routers}
+    for name in rng.sample([*NAMES, "A", "end", "a.e"], rng.choice([0, 1, 1, 4])):
+        if rng.random() < 0.3:
+            inventory.pop(name, None)
+        else:
+            inventory[name] = set(rng.sample(HOSTS, rng.randint(0, 3)))
+    inventory.pop("edge 1", None)  # An inventory can't hold this name, and can't be empty.
+    inventory = inventory or {"spare": set()}
+
+    lines = ["", "! router old"]
+    for name, sets in inventory.items():
+        addresses = ["anycast-rp", *rng.sample(sorted(sets), len(sets))] if sets else []
+        words = ["router", name, *addresses, rng.choice(["", "! anycast-rp 1.0.0.0"])]
+        lines.append(rng.choice([" ", "\t", "  "]).join(words))
+    rng.shuffle(lines)
+    path.write_bytes(rng.choice(["\n", "\r\n"]).join([*lines, "end"]).encode())
+    return inventory
+
+
+def in_usual_order(names):
+    return sorted(names, key=lambda name: f"{name}.dump")
+
+
+def findings(router, given):
+    """The router is None if it has no dump, and its given sets are None if it isn't listed."""
+    if router is None:
+        yield "has no dump"
+    if given is None:
+        yield "isn't in the inventory"
+    for rp in HOSTS:
+        is_given = given is not None and rp in given
+        if router is None:
+            if is_given:
+                yield f"wasn't compared in anycast set {rp}"
+        elif is_given and rp not in router.anycast_rps and router.fault_count == 0:
+            yield f"should be in anycast set {rp}"
+        elif rp in router.anycast_rps and not is_given:
+            yield f"shouldn't be in anycast set {rp}"
+
+
+def difference_lines(routers, inventory):
+    dumped = {router.name: router for router in routers}
+    for name in in_usual_order({*dumped, *inventory}):
+        if lines := [f"    {line}" for line in findings(dumped.get(name), inventory.get(name))]:
+            yield from [f"  {name}", *lines]
+
+
+def missing_routers(routers, inventory):
+    return in_usual_order(set(inventory or ()) - {router.name for router in routers})
+
+
 def section(title, lines):
     return [f"{title}:", *lines] if lines else [f"{title}: none"]
 
 
-def expected_outcome(routers, strays, ssm_range):
+def expected_outcome(routers, strays, ssm_range, inventory):
     trees = list(shared_tree_lines(routers, ssm_range, is_flagged))
     wider = list(shared_tree_lines(routers, ssm_range, is_wider))
     sets = list(anycast_lines(routers))
+    differences = list(difference_lines(routers, inventory)) if inventory else []
     lines = [
         *section(f"Routers with shared-tree state in {ssm_range}", trees),
         *([f"Routers with a wider shared tree that covers {ssm_range}:", *wider] if wider else []),
         *section("Anycast RP sets whose members disagree", sets),
+        *(section("Routers that differ from the inventory", differences) if inventory else []),
         "Audited 1 router." if len(routers) == 1 else f"Audited {len(routers)} routers.",
     ]
     if damaged := ", ".join(router.name for router in routers if router.fault_count):
@@ -140,27 +195,63 @@ def expected_outcome(routers, strays, ssm_range):
     if misnamed := ", ".join(misnamed_dumps(routers, strays)):
         warning = "The audit is incomplete, since these files look like dumps but were skipped"
         lines.append(f"{warning}: {misnamed}")
-    return (2 if damaged or misnamed else 1 if trees or sets else 0), lines
+    if missing := ", ".join(missing_routers(routers, inventory)):
+        lines.append(f"The audit is incomplete, since these routers have no dump: {missing}")
+    is_incomplete = damaged or misnamed or missing
+    return (2 if is_incomplete else 1 if trees or sets or differences else 0), lines
 
 
-exit_codes = set()
+def expected_printing(routers, audit_exit_code):
+    if audit_exit_code == 2 or any(" " in router.name for router in routers):
+        return 2, []
+    lines = []
+    for router in routers:
+        sets = [rp for rp in HOSTS if rp in router.anycast_rps]
+        lines.append(" ".join(["router", router.name, *(["anycast-rp", *sets] if sets else [])]))
+    return 0, [*lines, "end"]
+
+
+def run_program(folder, ssm_range, *options):
+    command = [os.environ["PROGRAM"], "--range", ssm_range, *options, folder]
+    return subprocess.run(command, capture_output=True, encoding="utf-8")
+
+
+def check_audit(folder, routers, strays, ssm_range, inventory=None):
+    run = run_program(folder, ssm_range, *(["--inventory", f"{folder}.txt"] if inventory else []))
+    actual = run.returncode, run.stdout.splitlines()
+    expected = expected_outcome(routers, strays, ssm_range, inventory)
+    assert actual == expected, (folder, actual, expected)
+    fault_count = sum(router.fault_count for router in routers)
+    skipped_count = sum(not name.startswith(".") for name in strays)
+    missing_count = len(missing_routers(routers, inventory))
+    warnings = run.stderr.splitlines()
+    assert len(warnings) == fault_count + skipped_count + missing_count, (folder, warnings)
+    return run.returncode
+
+
+exit_codes, printing_exit_codes = set(), set()
 for seed in range(NETWORKS):
     rng = random.Random(seed)
     folder = Path(f"network-{seed}")
     folder.mkdir()
-    names = sorted(rng.sample(NAMES, rng.randint(1, 5)), key=lambda name: f"{name}.dump")
+    names = in_usual_order(rng.sample(NAMES, rng.randint(1, 5)))
     routers = [write_router(rng, folder, name) for name in names]
     ssm_range = rng.choice(RANGES)
     strays = write_strays(rng, folder)
+    inventory = write_inventory(rng, Path(f"{folder}.txt"), routers)
 
-    command = [os.environ["PROGRAM"], "--range", ssm_range, folder]
-    run = subprocess.run(command, capture_output=True, encoding="utf-8")
-    actual = run.returncode, run.stdout.splitlines()
-    expected = expected_outcome(routers, strays, ssm_range)
-    assert actual == expected, (seed, actual, expected)
-    fault_count = sum(router.fault_count for router in routers)
-    skipped_count = sum(not name.startswith(".") for name in strays)
-    assert len(run.stderr.splitlines()) == fault_count + skipped_count, (seed, run.stderr)
-    exit_codes.add(run.returncode)
+    exit_code = check_audit(folder, routers, strays, ssm_range)
+    exit_codes.add((exit_code, check_audit(folder, routers, strays, ssm_range, inventory)))
 
-assert exit_codes == {0, 1, 2}, exit_codes
+    printing = run_program(folder, ssm_range, "--print-inventory")
+    actual = printing.returncode, printing.stdout.splitlines()
+    assert actual == expected_printing(routers, exit_code), (folder, actual)
+    printing_exit_codes.add(printing.returncode)
+    if printing.returncode == 0:
+        Path(f"{folder}.txt").write_text(printing.stdout, encoding="utf-8")
+        exact = {router.name: router.anycast_rps for router in routers}
+        assert check_audit(folder, routers, strays, ssm_range, exact) == exit_code, folder
+
+# An inventory has kept and raised each exit code that it can, and has lowered none.
+assert exit_codes == {(0, 0), (0, 1), (0, 2), (1, 1), (1, 2), (2, 2)}, exit_codes
+assert printing_exit_codes == {0, 2}, printing_exit_codes
