@@ -88,11 +88,48 @@ fn parse_line(line: [u8]) -> Line {
   }
 }
 
+fn lines_of(contents: [u8]) -> List<[u8]> {
+  (contents.strip_prefix(byte_order_mark) else contents).split('\n').list()
+}
+
+// Whether the line is a good one, and any router on it is listed with just its sets.
+spec fn is_kept(line: [u8], sets: Map<Text, List<u32>>) -> Bool {
+  parse_line(line) returns parsed
+    and if parsed is :router(name, given) { sets.get(name) == some(given) }
+}
+
 // Fails with every fault that it has.
 pub fn parse(contents: [u8]) -> Inventory {
+  // No line is passed over, and no router is made up.
+  claim if succeeds {
+    every line in lines_of(contents) { is_kept(line, result.sets) }
+  }
+
+  claim if succeeds {
+    every name, given in result.sets {
+      any line in lines_of(contents) { parse_line(line) returns :router(name, given) }
+    }
+  }
+
+  claim if succeeds {
+    not result.sets.is_empty() and any line in lines_of(contents) { parse_line(line) returns :end }
+  }
+
   var sets = Map<Text, List<u32>>(), faults = List<Fault>(), has_ended = false
-  lines = (contents.strip_prefix(byte_order_mark) else contents).split('\n').list()
+  lines = lines_of(contents)
   for at, line in lines {
+    invariant if faults.is_empty() {
+      every done in lines[..at] { is_kept(done, sets) }
+    }
+
+    invariant every name, given in sets {
+      any done in lines[..at] { parse_line(done) returns :router(name, given) }
+    }
+
+    invariant if has_ended {
+      any done in lines[..at] { parse_line(done) returns :end }
+    }
+
     {
       match parse_line(line) {
         :blank => {}

@@ -4,7 +4,7 @@ import grants
 import io
 import system
 import ./anycast
-import ./differences { Difference }
+import ./differences
 import ./folder
 import ./inventories { Inventory }
 import ./parser { Parser }
@@ -35,9 +35,10 @@ spec fn has_reported(
   routers: [Router],
   misnamed: [Text],
   range: Range,
-  differing: List<Difference>?,
+  inventory: Inventory?,
   exit_code: u8,
 ) -> Bool {
+  differing = if inventory is some(listed) { some(differences.find(routers, listed)) } else { none }
   sets = anycast.disagreeing_sets(routers)
   is_clean = report.has_no_shared_trees(routers, range)
     and sets.is_empty()
@@ -52,16 +53,9 @@ spec fn has_reported(
 // The same, for the range and any inventory that the options name.
 spec fn has_audited(options: Options, routers: [Router], misnamed: [Text], exit_code: u8) -> Bool {
   if options.inventory is some(file) {
-    any inventories.read(path) returned inventory {
-      path == file.path()
-        and has_reported(
-          routers,
-          misnamed,
-          options.range,
-          differences.find(routers, inventory),
-          exit_code,
-        )
-    }
+    last inventories.read(path) returned inventory
+      and path == file.path()
+      and has_reported(routers, misnamed, options.range, inventory, exit_code)
   } else {
     has_reported(routers, misnamed, options.range, none, exit_code)
   }
@@ -74,6 +68,16 @@ spec fn was_found_clean(file_name: [u8], range: Range) -> Bool {
       and dump.faults.is_empty()
       and every entry in dump.entries { not shared_trees.should_flag(range, entry) }
   }
+}
+
+spec fn was_read_in_full(file_name: [u8]) -> Bool {
+  any Parser.parse(_, parsed) returned dump { parsed == file_name and dump.faults.is_empty() }
+}
+
+// Whether these dumps allow an exit code of 0 or 1 under the inventory.
+spec fn meets_inventory(routers: [Router], inventory: Inventory, exit_code: u8) -> Bool {
+  (every name, _ in inventory.sets { was_read_in_full(name + ".dump") })
+    and (exit_code == 1 or differences.is_as_listed(routers, inventory))
 }
 
 fn refuse_to_print(reason: Str, names: [Text]) -> u8 {
@@ -95,10 +99,15 @@ spec fn has_printed_inventory(routers: [Router], misnamed: [Text], exit_code: u8
 }
 
 fn print_inventory(routers: [Router], misnamed: [Text]) -> u8 {
-  claim (result == 2 and io.write_stdout failed _)
-    or has_printed_inventory(routers, misnamed, result)
+  claim if not is_printable(routers, misnamed) { result == 2 and io.printed() == "" }
+  claim if is_printable(routers, misnamed) {
+    result == 0 or (result == 2 and io.write_stdout failed _)
+  }
+
+  claim if result == 0 { has_printed_inventory(routers, misnamed, result) }
 
   damaged = routers.filter(router => not router.is_intact).map(router => router.name)
+  prove damaged.is_empty() == every router in routers { router.is_intact }
   if not damaged.is_empty() {
     return refuse_to_print("these dumps are damaged or unreadable", damaged)
   }
@@ -108,6 +117,7 @@ fn print_inventory(routers: [Router], misnamed: [Text]) -> u8 {
   }
 
   unfit = routers.map(router => router.name).filter(name => not inventories.can_hold_name(name))
+  prove unfit.is_empty() == every router in routers { inventories.can_hold_name(router.name) }
   if not unfit.is_empty() { return refuse_to_print("it can't hold these names", unfit) }
 
   io.write_stdout(inventories.of(routers).text()) catch e {
@@ -115,6 +125,39 @@ fn print_inventory(routers: [Router], misnamed: [Text]) -> u8 {
   }
 
   0
+}
+
+fn print_report(routers: [Router], misnamed: [Text], range: Range, inventory: Inventory?) -> u8 {
+  claim if io.write_stdout failed _ { result == 2 }
+  claim if io.write_stdout never failed {
+    has_reported(routers, misnamed, range, inventory, result)
+  }
+
+  claim if result != 2 {
+    misnamed.is_empty() and every router in routers { router.is_intact }
+  }
+
+  claim if result == 0 { report.has_no_shared_trees(routers, range) }
+  claim if result != 2 and inventory is some(listed) {
+    (every name, _ in listed.sets { differences.has_dump(routers, name) })
+      and (result == 1 or differences.is_as_listed(routers, listed))
+  }
+
+  differing = inventory.map(listed => differences.find(routers, listed))
+  folder.warn_of_missing(differences.missing_routers(differing else []))
+  outcome = report.audit(routers, misnamed, range, differing)
+  if inventory is some(listed) {
+    prove if outcome.verdict is not :incomplete {
+      every name, _ in listed.sets { not differences.is_true_of(routers, listed, name, :no_dump) }
+    }
+
+    if outcome.verdict is :clean {
+      proof differences.none_means_as_listed(routers, listed)
+    }
+  }
+
+  io.write_stdout(outcome.text) catch e { return give_up("the report was cut short: {e}") }
+  outcome.verdict.exit_code
 }
 
 fn main() -> u8 {
@@ -164,6 +207,18 @@ fn main() -> u8 {
     }
   }
 
+  // No audit passes for complete without a listed router, or for clean unless it's as listed.
+  claim cli.read failed _ or result == 2 or any cli.read<Options>(_, _, _, _, _) returned options {
+    if options.inventory is some(file) {
+      any inventories.read(path) returned inventory {
+        path == file.path() and any folder.read_routers(_, file_names) returned routers {
+          io.list_names(options.folder.path()) returned file_names
+            and meets_inventory(routers, inventory, result)
+        }
+      }
+    }
+  }
+
   // A second --range or --inventory would silently replace the first, so it's refused.
   options = cli.read<Options>("ssm-audit", reject_repeats: true) catch e { return cli.report(e) }
   if options.print_inventory and options.inventory is not none {
@@ -187,22 +242,33 @@ fn main() -> u8 {
   misnamed = folder.misnamed_dumps(file_names)
   if options.print_inventory { return print_inventory(routers, misnamed) }
 
-  differing = inventory.map(listed => differences.find(routers, listed))
-  folder.warn_of_missing(differences.missing_routers(differing else []))
-  outcome = report.audit(routers, misnamed, options.range, differing)
-  prove if outcome.verdict is :clean {
+  prove if options.inventory is some(file) {
+    last inventories.read(path) returned given
+      and path == file.path()
+      and inventory is some(listed)
+      and identical(listed, given)
+  }
+
+  exit_code = print_report(routers, misnamed, options.range, inventory)
+  prove if exit_code == 0 {
     every router in routers { was_found_clean(folder.dump_name(router), options.range) }
   }
 
-  prove if outcome.verdict is :clean {
+  prove if exit_code == 0 {
     every name in file_names {
       if folder.is_dump_name(name) { was_found_clean(name, options.range) }
     }
   }
 
-  io.write_stdout(outcome.text) catch e { return give_up("the report was cut short: {e}") }
+  prove if exit_code != 2 {
+    every router in routers { was_read_in_full(folder.dump_name(router)) }
+  }
 
-  // Stated here, this keeps the proof of main's claims short.
-  prove has_audited(options, routers, misnamed, outcome.verdict.exit_code)
-  outcome.verdict.exit_code
+  prove if exit_code != 2 and inventory is some(listed) {
+    meets_inventory(routers, listed, exit_code)
+  }
+
+  prove (exit_code == 2 and io.write_stdout failed _)
+    or has_audited(options, routers, misnamed, exit_code)
+  exit_code
 }
