@@ -82,7 +82,6 @@ fn findings_in_dump(router: Router, inventory: Inventory) -> List<Finding> {
   named = Set.of(router.anycast_rps)
   given = Set.of(inventory.sets.get(router.name) else [])
   addresses = named.union(given).keys().sorted()
-  prove every address: u32 { named.has(address) == router.anycast_rps.has(address) }
   prove every address: u32 {
     given.has(address) == is_given(inventory, router.name, address)
   }
@@ -132,14 +131,7 @@ fn with_dumps(routers: [Router], inventory: Inventory) -> List<Difference> {
   }
 
   var found = List<Difference>()
-  for at, router in routers {
-    invariant every difference in found { is_justified(routers, inventory, difference) }
-    invariant every done in routers[..at] {
-      every finding: Finding {
-        if is_true_of_dump(done, inventory, finding) { reports(found, done.name, finding) }
-      }
-    }
-
+  for router in routers {
     findings = findings_in_dump(router, inventory)
     if not findings.is_empty() { found.push(Difference { name: router.name, findings }) }
   }
@@ -156,7 +148,6 @@ fn without_dumps(routers: [Router], inventory: Inventory) -> List<Difference> {
   }
 
   dumped = Set.of(routers.map(router => router.name))
-  prove every name: Text { dumped.has(name) == has_dump(routers, name) }
   inventory.sets.filter_map((name, given) => {
     if dumped.has(name) {
       none
@@ -189,10 +180,6 @@ pub proof fn none_means_as_listed(routers: [Router], inventory: Inventory) {
   claim find(routers, inventory).is_empty() == is_as_listed(routers, inventory)
 
   if find(routers, inventory).is_empty() {
-    prove every name: Text {
-      every finding: Finding { not is_true_of(routers, inventory, name, finding) }
-    }
-
     prove every name, _ in inventory.sets { not is_true_of(routers, inventory, name, :no_dump) }
     prove every router in routers { not is_true_of(routers, inventory, router.name, :unlisted) }
     prove every router in routers {

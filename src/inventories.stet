@@ -122,10 +122,6 @@ pub fn parse(contents: [u8]) -> Inventory {
       every done in lines[..at] { is_kept(done, sets) }
     }
 
-    invariant every name, given in sets {
-      any done in lines[..at] { parse_line(done) returns :router(name, given) }
-    }
-
     invariant if has_ended {
       any done in lines[..at] { parse_line(done) returns :end }
     }

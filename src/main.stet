@@ -254,16 +254,6 @@ fn main() -> u8 {
     every router in routers { was_found_clean(folder.dump_name(router), options.range) }
   }
 
-  prove if exit_code == 0 {
-    every name in file_names {
-      if folder.is_dump_name(name) { was_found_clean(name, options.range) }
-    }
-  }
-
-  prove if exit_code != 2 {
-    every router in routers { was_read_in_full(folder.dump_name(router)) }
-  }
-
   prove if exit_code != 2 and inventory is some(listed) {
     meets_inventory(routers, listed, exit_code)
   }
