@@ -5,6 +5,7 @@ Reads a folder of IPv4 multicast route-table dumps, one for each router, and lis
 - each router that holds shared-tree state, `(*, G)`, inside the source-specific range
 - each router that holds a wider shared tree, which covers the whole range from outside it
 - each anycast rendezvous-point (RP) set whose members know different sources for a group
+- each router that differs from an inventory, if you give it one
 
 ## Running it
 
@@ -37,8 +38,8 @@ code.
 
 | Exit code | Meaning |
 |-|-|
-| 0 | Every dump was read in full, and there's no flagged entry or disagreement. |
-| 1 | Every dump was read in full, and there's a flagged entry or a disagreement. |
+| 0 | Every dump was read in full, and there's no flagged entry, disagreement or difference. |
+| 1 | Every dump was read in full, and there's a flagged entry, a disagreement or a difference. |
 | 2 | The audit is incomplete or couldn't start. Standard error says why. |
 | 101 | The parser broke or returned a bad entry, so there's no report. |
 
@@ -49,10 +50,11 @@ Only files named ROUTER.dump count as dumps. Any other name is skipped, and is a
 - it doesn't begin with the exact file name of a dump in the folder.
 
 So core-2.DUMP and core-3.dump.gz are misnamed, but core-2.dump.bak beside core-2.dump is only a spare
-copy. A misnamed dump isn't read. It makes the audit incomplete, and the report's last line names it.
+copy. A misnamed dump isn't read. It makes the audit incomplete, and is named at the report's end.
 
-Other skipped names, such as notes.txt or a subfolder named london, don't change the exit code. So an
-audit can still exit with 0 without a router whose dump is core-4.txt or london/core-4.dump.
+Other skipped names, such as notes.txt or a subfolder named london, don't change the exit code. So
+unless it has an inventory, an audit can still exit with 0 without a router whose dump is core-4.txt or
+london/core-4.dump.
 
 ## The dumps
 
@@ -76,6 +78,48 @@ reads it:
 A dump with a bad line or no `end` is *damaged*, and each fault is reported with its line. Its good
 entries are still audited, but its router is never said to be missing a source.
 
+## The inventory
+
+`--inventory FILE` says which routers there should be, and which anycast sets each should be in:
+
+    router core-1 anycast-rp 10.255.0.1 10.255.0.2
+    router edge-1    ! in no set
+    end
+
+Words are separated by spaces or tabs. Comments, blank lines, line ends, addresses and `end` follow a
+dump's rules. A name is matched exactly, and can't hold white space, "!", "/" or anything that the
+report would replace. An inventory is refused, with no report and exit code 2, if it's unreadable, has
+a bad line, lacks `end`, lists no router, lists one twice or repeats an address on a line. So is a
+second `--inventory`.
+
+The report then has one more section, after the disagreements:
+
+    Routers that differ from the inventory:
+      core-2
+        should be in anycast set 10.255.0.1
+        shouldn't be in anycast set 10.255.0.9
+      core-4
+        has no dump
+        wasn't compared in anycast set 10.255.0.1
+      lab-1
+        isn't in the inventory
+
+| Line | Meaning |
+|-|-|
+| has no dump | It's listed, and the folder has no ROUTER.dump for it. |
+| isn't in the inventory | It has a dump, even an unreadable one, and isn't listed. It's still audited. |
+| should be in | The inventory gives it the set, and its intact dump doesn't name it. |
+| shouldn't be in | Its dump, even a damaged one, names a set that the inventory doesn't give it. |
+| wasn't compared in | The inventory gives it the set, but it has no dump. |
+
+Any difference makes the exit code at least 1. A router with no dump makes the audit incomplete, and
+the report's last line names it.
+
+For a first inventory, `tmp/main --print-inventory FOLDER > net.txt` lists the routers and sets that the
+folder has now, so check them before you rely on it. That isn't an audit, and exits with 0 whatever the
+findings would be. It's refused if the audit would be incomplete or couldn't start, if an inventory
+can't hold some router's name, or together with `--inventory`.
+
 ## What's proved, checked and tested
 
 **Checked on every run.** Each entry is checked as it arrives from the parser, for a multicast group,
@@ -84,7 +128,7 @@ itself, so one that fails this check is a bug in the parser, and stops the run w
 no report. The parser runs in a sandbox that lets it write nothing, and read only the dump folder, its
 own files, and the system's programs and libraries, which on Linux include all of /usr.
 
-**Proved,** for whatever names the folder's listing gives and whatever the parser returns:
+**Proved,** for whatever the folder's listing gives, the parser returns and the inventory holds:
 
 - That check accepts exactly the entries described above, and only those are audited.
 - The text of `--range` is read as the network that it spells, and only a multicast one is accepted.
@@ -97,29 +141,45 @@ own files, and the system's programs and libraries, which on Linux include all o
 - A disagreement is found exactly when one member of a set knows a source for a group, and another
   member's intact dump lacks it. It names every member that knows it and every member that lacks it,
   and no other router.
-- The report has one line for each flagged or wider entry, under its router in that section, and for
-  each disagreement, under its set, and no other findings. It names each misnamed dump. No name can add
-  a line to it.
-- The command prints that report and nothing else on standard output, and only after the last dump
-  has been parsed. It exits with 2 if any dump is damaged, unreadable or misnamed, or else with 1 if
-  there's a flagged entry or a disagreement, or else with 0. It also exits with 2 if the folder can't
-  be listed or has no dumps, or the report can't be written.
+- An accepted inventory has no bad line, has an `end`, lists a router, and gives just the routers and
+  sets that are on its lines. What each line says, and which are bad, is only tested.
+- The differences are exactly those in the table above, with the routers in the order of their dumps'
+  names.
+- The report has one line for each flagged or wider entry, under its router in that section, for each
+  disagreement, under its set, and for each difference, under its router, and no other findings. It
+  names each misnamed dump and each router with no dump. No name can add a line to it.
+- An audit prints that report and nothing else on standard output, and only after the last dump has
+  been parsed. It exits with 2 if any dump is damaged, unreadable, misnamed or missing, or else with 1
+  if there's a flagged entry, a disagreement or a difference, or else with 0. It also exits with 2 if
+  the inventory is refused, the folder can't be listed or has no dumps, or the report can't be written.
+- With an inventory, an audit exits with 0 or 1 only if every listed router's dump was read in full,
+  and with 0 only if the routers and their sets are exactly those listed.
+- An accepted inventory only adds lines to the report, and never lowers the exit code.
+- `--print-inventory` prints nothing, and exits with 2, if a dump is damaged, unreadable or misnamed.
+  The routers and sets that it sets out to print show no difference from the folder, given that no two
+  files have the same name. Writing them as text, and reading that back, is only tested.
 - The Stet code changes no file and runs no other program.
 
 **Where the proofs stop.** They start from the options that Stet's library has read, the folder's
-listing and the parser's answers. So they wouldn't notice a parser that lost or misread an entry, or
-took a damaged dump for a whole one. They say nothing about a run that crashes or runs out of memory,
-beyond what it may print or change first, and they rely on the claims of Stet's libraries.
+listing, the parser's answers and the inventory's bytes. So they wouldn't notice a parser that lost or
+misread an entry, or took a damaged dump for a whole one. They say nothing about a run that crashes or
+runs out of memory, beyond what it may print or change first, and they rely on the claims of Stet's
+libraries.
 
 **Only tested:**
 
 - The Python parser and its glue, src/parser.py, and that they're given the folder that was named.
-  Scripts work out the whole report again for 200 small, odd networks, and for one of 200,000 entries.
+  Scripts work out the whole report again for 200 small, odd networks, and for one of 200,000 entries,
+  with and without an inventory.
+- How an inventory's lines are read, which names it can hold, and that it's refused for a repeated
+  router or a line after `end`. A script checks that its lines and addresses follow a dump's rules.
+- The text of a printed inventory, and that it's accepted when it's given back.
 - That a dump is noticed if it's cut short, has a bad line or a run of zeros, or changes while it's
   being read. A dump has no checksum, so damage that leaves only good lines isn't noticed.
 - That the check and the sandbox do stop a faulty parser. test/faulty_parser.py puts one in a copy of
   the built program.
 - That sets and disagreements are in order, and that none is listed twice, nor any member within one.
+  The same goes for the lines under a router that differs, and no such router is listed twice.
 - The default range, the messages on standard error, `--help`, and the exit code for a wrong command
   line.
 
