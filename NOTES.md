@@ -1,28 +1,35 @@
 # Notes
 
 ## Open questions
-None.
+Should `--ignore` be able to hide a flagged or wider shared tree? Its ticket leaves out every entry in
+the block, "whatever its source or prefix length", but lifts only rule 5. SPEC.md says that a wildcard
+inside the range is always flagged (rule 2), and rule 10 keeps the wider ones in the report too. Until
+the owner lifts those two, they win: such an entry is listed as usual and isn't counted as ignored, and
+a flagged one still makes the exit code at least 1. Every other entry in the block is left out.
 
 ## Rules that must always hold
 1. Every entry that is accepted from the parser has a multicast group, a prefix length of at most 32,
    and a source that is a unicast address or the wildcard.
-2. A wildcard-source entry whose group is inside the source-specific range is always flagged.
+2. A wildcard-source entry whose group is inside the source-specific range is always flagged, even in
+   the block that `--ignore` names.
 3. No other entry is ever flagged.
 4. A disagreement is reported only when two members of the same anycast set hold different sources
    for the same group. A damaged dump never makes a router seem to lack a source.
 5. If one member knows a source for a group, and another member's intact dump lacks it, that is
-   reported.
+   reported, unless the group is in the block that `--ignore` names.
 6. An audit that couldn't read every dump in full never passes for a clean one.
 7. The audit changes no file, and the parser reads no folder of mine but the one that I name.
 8. Every ROUTER.dump in the folder is audited, and every finding reaches the report. A disagreement
    names all of the members that know the source, and all that lack it.
 9. An audit never exits with 0 or 1 while the folder has a misnamed dump.
 10. Every wildcard entry whose prefix shares an address with the range is in the report exactly once,
-    as flagged or as wider. No other entry is listed as either.
+    as flagged or as wider, whatever `--ignore` names. No other entry is listed as either.
 11. With an inventory, an audit exits with 0 or 1 only if every listed router's dump was read in full,
     and with 0 only if the routers and their sets are exactly those listed.
 12. A valid inventory only adds lines to the report, and never lowers the exit code.
 13. A printed inventory, given back with the same folder, is accepted and shows no difference.
+14. A finding on a group outside the ignored block is reported just as it is without `--ignore`.
+15. An audit that is incomplete without `--ignore` is incomplete with it.
 
 ## Other rules
 - A unicast address is one from 1.0.0.0 to 223.255.255.255. An anycast RP's address has to be one too.
@@ -33,8 +40,8 @@ None.
   entries. With none, their section is left out, heading and all.
 - A set's members are the routers whose dumps name its address, even with an inventory. Without one,
   a router that has no dump isn't missed.
-- Members are compared on every group, inside the range too, and by the group's address alone. So
-  239.1.1.0/24 and 239.1.1.0/32 are one group.
+- Members are compared on every group that isn't ignored, inside the range too, and by the group's
+  address alone. So 239.1.1.0/24 and 239.1.1.0/32 are one group.
 - A member with no entry for a group knows no sources for it, so it disagrees with one that knows any.
 - The order of entries, repeated entries and wildcards never make members disagree.
 - Nothing after a dump's `end` is used, and anything there but a comment makes the dump damaged.
@@ -53,6 +60,8 @@ None.
 - If the folder's path has a line feed in it, the parser's sandbox makes every dump unreadable. Naming
   the folder through a link gets round that.
 - `--range` takes one network inside 224.0.0.0/4, with a prefix length and no bits set past it.
+- The ignored block may overlap the range. A faulty or second `--ignore` is refused even with
+  `--print-inventory`.
 - Routers are listed in the order of their files' names, entries in the order of their lines, sets by
   address, and disagreements by group and then source.
 - A router with no dump comes where its dump would, so a missing core-4 comes before core. It's named
