@@ -1,5 +1,6 @@
 // Finds the anycast rendezvous-point sets whose members know different sources for a group.
 import ./routers { Router }
+import ./shared_trees { Range }
 
 // A source that sends to a group.
 pub data Flow { group: u32, source: u32 }
@@ -29,6 +30,10 @@ pub spec fn lacks(router: Router, flow: Flow) -> Bool {
 pub spec fn is_disputed(routers: [Router], address: u32, flow: Flow) -> Bool {
   (any router in routers { router.anycast_rps.has(address) and knows(router, flow) })
     and (any router in routers { router.anycast_rps.has(address) and lacks(router, flow) })
+}
+
+pub spec fn is_ignored(ignored: Range?, flow: Flow) -> Bool {
+  ignored is some(block) and shared_trees.is_inside(block, flow.group)
 }
 
 // Whether it's disputed, and each router that it names is a member, and is on the right side.
@@ -175,22 +180,26 @@ fn sorted_addresses(routers: [Router]) -> List<u32> {
   addresses.keys().sorted()
 }
 
-fn disagreements_in(routers: [Router], address: u32) -> List<Disagreement> {
+fn disagreements_in(routers: [Router], address: u32, ignored: Range?) -> List<Disagreement> {
   claim every found in result { is_true_of(routers, address, found) }
   claim every found in result { names_everyone(routers, address, found) }
+  claim every found in result { not is_ignored(ignored, found.flow) }
   claim every flow: Flow {
-    if is_disputed(routers, address, flow) {
+    if is_disputed(routers, address, flow) and not is_ignored(ignored, flow) {
       any found in result { found.flow == flow }
     }
   }
 
   members = members_of(routers, address)
-  sorted_flows(members).filter_map(flow => disagreement_on(members, flow))
+  sorted_flows(members).filter_map(flow => {
+    if ignored is some(block) and block.contains(flow.group) { return none }
+    disagreement_on(members, flow)
+  })
 }
 
 // Returns the sets in the order of their addresses, and each one's disagreements by group and
-// source.
-pub fn disagreeing_sets(routers: [Router]) -> List<AnycastSet> {
+// source. Members aren't compared on the groups in the `ignored` block.
+pub fn disagreeing_sets(routers: [Router], ignored: Range?) -> List<AnycastSet> {
   claim every set in result {
     not set.disagreements.is_empty()
       and every found in set.disagreements { is_true_of(routers, set.address, found) }
@@ -200,9 +209,15 @@ pub fn disagreeing_sets(routers: [Router]) -> List<AnycastSet> {
     every found in set.disagreements { names_everyone(routers, set.address, found) }
   }
 
+  claim every set in result {
+    every found in set.disagreements { not is_ignored(ignored, found.flow) }
+  }
+
   claim every address: u32 {
     every flow: Flow {
-      if is_disputed(routers, address, flow) { reports(result, address, flow) }
+      if is_disputed(routers, address, flow) and not is_ignored(ignored, flow) {
+        reports(result, address, flow)
+      }
     }
   }
 
@@ -211,11 +226,13 @@ pub fn disagreeing_sets(routers: [Router]) -> List<AnycastSet> {
   for at, address in addresses {
     invariant every done in addresses[..at] {
       every flow: Flow {
-        if is_disputed(routers, done, flow) { reports(sets, done, flow) }
+        if is_disputed(routers, done, flow) and not is_ignored(ignored, flow) {
+          reports(sets, done, flow)
+        }
       }
     }
 
-    disagreements = disagreements_in(routers, address)
+    disagreements = disagreements_in(routers, address, ignored)
     if not disagreements.is_empty() { sets.push(AnycastSet { address, disagreements }) }
   }
 

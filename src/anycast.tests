@@ -25,12 +25,13 @@ fn only_a_knows(source: u32) -> List<AnycastSet> {
 
 test "a source that one member lacks is reported" {
   a = router("a", [rp], [route(:host(host_a)), route(:host(host_b))])
-  expect disagreeing_sets([a, router("b", [rp], [route(:host(host_a))])]) == only_a_knows(host_b)
+  expect disagreeing_sets([a, router("b", [rp], [route(:host(host_a))])], none)
+    == only_a_knows(host_b)
 }
 
 test "a member with no entry for a group lacks its sources" {
   a = router("a", [rp], [route(:host(host_a))])
-  expect disagreeing_sets([a, router("b", [rp], [])]) == only_a_knows(host_a)
+  expect disagreeing_sets([a, router("b", [rp], [])], none) == only_a_knows(host_a)
 }
 
 test "order, repeats, wildcards and prefix lengths aren't disagreements" {
@@ -40,17 +41,27 @@ test "order, repeats, wildcards and prefix lengths aren't disagreements" {
     [rp],
     [route(:host(host_b)), route(:host(host_a), group, 24), route(:host(host_b))],
   )
-  expect disagreeing_sets([a, b]).is_empty()
+  expect disagreeing_sets([a, b], none).is_empty()
 }
 
 test "routers that don't share a set aren't compared" {
   a = router("a", [rp], [route(:host(host_a))])
-  expect disagreeing_sets([a, router("b", [other_rp], []), router("c", [], [])]).is_empty()
+  expect disagreeing_sets([a, router("b", [other_rp], []), router("c", [], [])], none).is_empty()
 }
 
 test "a damaged dump shows what its router knows, but not what it lacks" {
   a = router("a", [rp], [route(:host(host_a))], is_damaged: true)
-  expect disagreeing_sets([a, router("b", [rp], [route(:host(host_b))])]) == only_a_knows(host_a)
+  expect disagreeing_sets([a, router("b", [rp], [route(:host(host_b))])], none)
+    == only_a_knows(host_a)
+}
+
+fn block(text: Str) -> Range { Range.read(text) else panic("it's a multicast network") }
+
+test "a set isn't listed if it disagrees only on ignored groups" {
+  routers = [router("a", [rp], [route(:host(host_a))]), router("b", [rp], [])]
+  expect disagreeing_sets(routers, block(each("239.1.1.1/32", "224.0.0.0/4"))).is_empty()
+  expect disagreeing_sets(routers, block(each("239.1.1.0/32", "239.1.1.2/31")))
+    == only_a_knows(host_a)
 }
 
 // With so few values, generated routers often share a set, a group and a source.
@@ -66,11 +77,12 @@ fn sketched_router(index: Int, sketch: Sketch) -> Router {
 }
 
 // Tries every set, group and source against every router.
-fn model(sketches: [Sketch]) -> List<AnycastSet> {
+fn model(sketches: [Sketch], ignored_groups: [Int]) -> List<AnycastSet> {
   var sets = List<AnycastSet>()
   for set in 0..3 {
     var disagreements = List<Disagreement>()
     for to in 0..3 {
+      if ignored_groups.has(to) { continue }
       for host in 0..3 {
         var known_to = List<Text>(), missing_from = List<Text>()
         for index, sketch in sketches {
@@ -99,5 +111,7 @@ fn model(sketches: [Sketch]) -> List<AnycastSet> {
 test "matches a slow model" (sketches: List<Sketch>) {
   var all = List<Router>()
   for index, sketch in sketches { all.push(sketched_router(index, sketch)) }
-  expect disagreeing_sets(all) == model(sketches)
+  expect disagreeing_sets(all, none) == model(sketches, [])
+  expect disagreeing_sets(all, block("239.1.1.2/32")) == model(sketches, [1])
+  expect disagreeing_sets(all, block("239.1.1.2/31")) == model(sketches, [1, 2])
 }

@@ -1,4 +1,4 @@
-// ssm-audit [--range NETWORK] [--inventory FILE | --print-inventory] FOLDER
+// ssm-audit [--range NETWORK] [--ignore NETWORK] [--inventory FILE | --print-inventory] FOLDER
 import cli
 import grants
 import io
@@ -18,12 +18,16 @@ import ./shared_trees { Range }
 data Options {
   folder: cli.File,
   range: Range = shared_trees.standard_range,  // the source-specific range
+  ignore: Range?,  // leave out the groups in NETWORK, except for shared trees that meet the range
   inventory: cli.File?,  // also check that the routers and their anycast sets are those in FILE
   print_inventory: Bool,  // print the folder's inventory in place of a report
 }
 
 Options is cli.Cli {
-  folder as "FOLDER", range as "--range NETWORK", inventory as "--inventory FILE"
+  folder as "FOLDER",
+  range as "--range NETWORK",
+  ignore as "--ignore NETWORK",
+  inventory as "--inventory FILE"
 }
 
 fn give_up(reason: LogLine) -> u8 {
@@ -35,11 +39,12 @@ spec fn has_reported(
   routers: [Router],
   misnamed: [Text],
   range: Range,
+  ignored: Range?,
   inventory: Inventory?,
   exit_code: u8,
 ) -> Bool {
   differing = if inventory is some(listed) { some(differences.find(routers, listed)) } else { none }
-  sets = anycast.disagreeing_sets(routers)
+  sets = anycast.disagreeing_sets(routers, ignored)
   is_clean = report.has_no_shared_trees(routers, range)
     and sets.is_empty()
     and (differing else []).is_empty()
@@ -50,14 +55,14 @@ spec fn has_reported(
     and exit_code == if is_incomplete { 2 } else if is_clean { 0 } else { 1 }
 }
 
-// The same, for the range and any inventory that the options name.
+// The same, for the range, and any ignored block and inventory, that the options name.
 spec fn has_audited(options: Options, routers: [Router], misnamed: [Text], exit_code: u8) -> Bool {
   if options.inventory is some(file) {
     last inventories.read(path) returned inventory
       and path == file.path()
-      and has_reported(routers, misnamed, options.range, inventory, exit_code)
+      and has_reported(routers, misnamed, options.range, options.ignore, inventory, exit_code)
   } else {
-    has_reported(routers, misnamed, options.range, none, exit_code)
+    has_reported(routers, misnamed, options.range, options.ignore, none, exit_code)
   }
 }
 
@@ -127,10 +132,16 @@ fn print_inventory(routers: [Router], misnamed: [Text]) -> u8 {
   0
 }
 
-fn print_report(routers: [Router], misnamed: [Text], range: Range, inventory: Inventory?) -> u8 {
+fn print_report(
+  routers: [Router],
+  misnamed: [Text],
+  range: Range,
+  ignored: Range?,
+  inventory: Inventory?,
+) -> u8 {
   claim if io.write_stdout failed _ { result == 2 }
   claim if io.write_stdout never failed {
-    has_reported(routers, misnamed, range, inventory, result)
+    has_reported(routers, misnamed, range, ignored, inventory, result)
   }
 
   claim if result != 2 {
@@ -145,7 +156,7 @@ fn print_report(routers: [Router], misnamed: [Text], range: Range, inventory: In
 
   differing = inventory.map(listed => differences.find(routers, listed))
   folder.warn_of_missing(differences.missing_routers(differing else []))
-  outcome = report.audit(routers, misnamed, range, differing)
+  outcome = report.audit(routers, misnamed, range, ignored, differing)
   if inventory is some(listed) {
     prove if outcome.verdict is not :incomplete {
       every name, _ in listed.sets { not differences.is_true_of(routers, listed, name, :no_dump) }
@@ -167,8 +178,8 @@ fn main() -> u8 {
   // A bad entry stops the run, so nothing is printed until the last dump has been parsed.
   claim before Parser.parse(_, _) { io.printed() == "" }
 
-  // Unless it can't start or its output is lost, it reports on the folder, range and inventory
-  // that were named.
+  // Unless it can't start or its output is lost, it reports on the folder, range, ignored block
+  // and inventory that were named.
   claim cli.read failed _
     or (result == 2 and inventories.read failed _ and io.printed() == "")
     or (result == 2 and io.list_names failed _ and io.printed() == "")
@@ -219,7 +230,7 @@ fn main() -> u8 {
     }
   }
 
-  // A second --range or --inventory would silently replace the first, so it's refused.
+  // A second --range, --ignore or --inventory would silently replace the first, so it's refused.
   options = cli.read<Options>("ssm-audit", reject_repeats: true) catch e { return cli.report(e) }
   if options.print_inventory and options.inventory is not none {
     return give_up("--print-inventory can't be used with --inventory")
@@ -249,7 +260,7 @@ fn main() -> u8 {
       and identical(listed, given)
   }
 
-  exit_code = print_report(routers, misnamed, options.range, inventory)
+  exit_code = print_report(routers, misnamed, options.range, options.ignore, inventory)
   prove if exit_code == 0 {
     every router in routers { was_found_clean(folder.dump_name(router), options.range) }
   }

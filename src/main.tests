@@ -404,3 +404,41 @@ test "no inventory is printed if it can't hold a router's name" {
     "ssm-audit: no inventory was printed, since it can't hold these names: {system.unquoted_line(name)}",
   ]
 }
+
+test "members that disagree only in the ignored block leave the audit clean" {
+  names = ["core-1.dump", "core-2.dump", "edge-1.dump"]
+  expect run("testdata/site-local", names, ["--ignore", "239.255.0.0/16"]) == 0
+  expect Stdout.out == """
+    Routers with shared-tree state in 232.0.0.0/8: none
+    Anycast RP sets whose members disagree: none
+    Audited 3 routers.
+
+    """
+}
+
+test "a block to ignore is refused wherever a range would be" {
+  block = each("239.255.0.1/16", "239.255.0.0", "10.0.0.0/8", "224.0.0.0/3", "ff05::/16", "")
+  expect run("testdata/site-local", ["core-1.dump"], ["--ignore", block]) == 2
+  expect run("testdata/site-local", [], ["--ignore", block, "--print-inventory"]) == 2
+  expect Stdout.out == ""
+  refusal = "ssm-audit: --ignore must be a multicast network, such as 232.0.0.0/8 (see --help)"
+  expect Log.lines == [refusal, refusal]
+}
+
+test "a second block to ignore is refused" {
+  options = ["--ignore", "239.255.0.0/16", "--ignore", each("239.192.0.0/14", "239.255.0.0/16")]
+  expect run("testdata/site-local", ["core-1.dump", "core-2.dump"], options) == 2
+  expect Stdout.out == ""
+  expect Log.lines == ["ssm-audit: --ignore was given twice (see --help)"]
+}
+
+test "an ignored block makes no difference to a printed inventory" {
+  options = ["--ignore", "239.255.0.0/16", "--print-inventory"]
+  expect run("testdata/site-local", ["core-1.dump", "core-2.dump"], options) == 0
+  expect Stdout.out == """
+    router core-1 anycast-rp 10.255.0.1
+    router core-2 anycast-rp 10.255.0.1
+    end
+
+    """
+}

@@ -129,14 +129,14 @@ fn set_lines(set: AnycastSet) -> List<Text> {
   lines
 }
 
-fn anycast_lines(routers: [Router]) -> List<Text> {
-  claim result == anycast.disagreeing_sets(routers).flat_map(set_listing)
-  claim result.is_empty() == anycast.disagreeing_sets(routers).is_empty()
-  claim every set in anycast.disagreeing_sets(routers) {
+fn anycast_lines(routers: [Router], ignored: Range?) -> List<Text> {
+  claim result == anycast.disagreeing_sets(routers, ignored).flat_map(set_listing)
+  claim result.is_empty() == anycast.disagreeing_sets(routers, ignored).is_empty()
+  claim every set in anycast.disagreeing_sets(routers, ignored) {
     every found in set.disagreements { result.has(disagreement_line(found)) }
   }
 
-  sets = anycast.disagreeing_sets(routers)
+  sets = anycast.disagreeing_sets(routers, ignored)
   var lines = List<Text>()
   for at, set in sets {
     invariant lines == sets[..at].flat_map(set_listing)
@@ -297,16 +297,18 @@ pub spec fn report_text(
     + incomplete_line("these routers have no dump", differences.missing_routers(differing else []))
 }
 
-// `misnamed` has the files that look like dumps, but weren't read. `differing` has the routers that
-// differ from the inventory, or is none if there's no inventory.
+// `misnamed` has the files that look like dumps, but weren't read. `ignored` is the block of groups
+// to leave out, if any. `differing` has the routers that differ from the inventory, or is none if
+// there's no inventory.
 pub fn audit(
   routers: [Router],
   misnamed: [Text],
   range: Range,
+  ignored: Range?,
   differing: List<Difference>?,
 ) -> Report {
   claim result.text
-    == report_text(routers, misnamed, range, anycast.disagreeing_sets(routers), differing)
+    == report_text(routers, misnamed, range, anycast.disagreeing_sets(routers, ignored), differing)
 
   // Whatever the layout, no flagged or wider entry and no disagreement is left out of the text.
   claim every router in routers {
@@ -321,7 +323,7 @@ pub fn audit(
     }
   }
 
-  claim every set in anycast.disagreeing_sets(routers) {
+  claim every set in anycast.disagreeing_sets(routers, ignored) {
     every found in set.disagreements { result.text.contains(disagreement_line(found)) }
   }
 
@@ -333,11 +335,11 @@ pub fn audit(
     == (routers.all(router => router.is_intact)
       and misnamed.is_empty()
       and has_no_shared_trees(routers, range)
-      and anycast.disagreeing_sets(routers).is_empty()
+      and anycast.disagreeing_sets(routers, ignored).is_empty()
       and (differing else []).is_empty())
 
   trees = shared_tree_lines(routers, range, :flagged)
-  disagreements = anycast_lines(routers)
+  disagreements = anycast_lines(routers, ignored)
   missing = differences.missing_routers(differing else [])
   is_incomplete =
     routers.any(router => not router.is_intact) or not misnamed.is_empty() or not missing.is_empty()
@@ -360,11 +362,12 @@ pub proof fn inventory_only_adds(
   routers: [Router],
   misnamed: [Text],
   range: Range,
+  ignored: Range?,
   differing: List<Difference>,
 ) {
-  spec plain = audit(routers, misnamed, range, none)
-  spec checked = audit(routers, misnamed, range, differing)
-  spec sections = dump_sections_text(routers, range, anycast.disagreeing_sets(routers))
+  spec plain = audit(routers, misnamed, range, ignored, none)
+  spec checked = audit(routers, misnamed, range, ignored, differing)
+  spec sections = dump_sections_text(routers, range, anycast.disagreeing_sets(routers, ignored))
   spec ending = summary_text(routers, misnamed)
   claim plain.text == sections + ending and sections.ends_with("\n") and ending.ends_with("\n")
   claim checked.text.starts_with(sections + inventory_section_text(differing) + ending)

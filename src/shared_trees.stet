@@ -47,7 +47,7 @@ pub spec fn is_inside(range: Range, address: u32) -> Bool {
   range.first <= address < range.first + (1 << (32 - range.prefix_length))
 }
 
-fn Range.contains(self, address: u32) -> Bool {
+pub fn Range.contains(self, address: u32) -> Bool {
   claim result == is_inside(self, address)
 
   offset = Int(address) - Int(@first)
