@@ -51,7 +51,7 @@ spec fn has_reported(
   is_incomplete = routers.any(router => not router.is_intact)
     or not misnamed.is_empty()
     or differences.has_missing(differing else [])
-  io.printed() == report.report_text(routers, misnamed, range, sets, differing)
+  io.printed() == report.report_text(routers, misnamed, range, ignored, sets, differing)
     and exit_code == if is_incomplete { 2 } else if is_clean { 0 } else { 1 }
 }
 

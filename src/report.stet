@@ -3,6 +3,7 @@ import addr
 import printf
 import ./anycast { AnycastSet, Disagreement }
 import ./differences { Difference, Finding }
+import ./ignoring
 import ./routers { Router }
 import ./routes { Entry }
 import ./shared_trees { Range }
@@ -242,21 +243,39 @@ spec fn incomplete_line(reason: [u8], names: [Text]) -> [u8] {
   "The audit is incomplete, since " + reason + ": " + listed(names) + "\n"
 }
 
-spec fn summary_text(routers: [Router], misnamed: [Text]) -> [u8] {
+spec fn ignored_line_text(routers: [Router], range: Range, ignored: Range?) -> [u8] {
+  block = ignored else return ""
+  count =
+    routers.sum(router => router.entries.count(entry => ignoring.is_left_out(range, block, entry)))
+  entries = decimal_with_commas(count) + if count == 1 { " entry" } else { " entries" }
+  "Ignored " + entries + " in " + range_text(block) + ".\n"
+}
+
+fn ignored_line(routers: [Router], range: Range, ignored: Range?) -> Text {
+  claim result == ignored_line_text(routers, range, ignored)
+
+  block = ignored else return ""
+  count = ignoring.left_out_count(routers, range, block)
+  "Ignored {count.with_noun("entry", "entries")} in {block}.\n"
+}
+
+spec fn summary_text(routers: [Router], misnamed: [Text], range: Range, ignored: Range?) -> [u8] {
   count = decimal_with_commas(routers.size) + if routers.size == 1 { " router" } else { " routers" }
   damaged = routers.filter(router => not router.is_intact).map(router => router.name)
   "Audited "
     + count
     + ".\n"
+    + ignored_line_text(routers, range, ignored)
     + incomplete_line("these dumps are damaged or unreadable", damaged)
     + incomplete_line("these files look like dumps but were skipped", misnamed)
 }
 
-fn summary(routers: [Router], misnamed: [Text]) -> Text {
-  claim result == summary_text(routers, misnamed)
+fn summary(routers: [Router], misnamed: [Text], range: Range, ignored: Range?) -> Text {
+  claim result == summary_text(routers, misnamed, range, ignored)
 
   damaged = routers.filter_map(router => if router.is_intact { none } else { some(router.name) })
   var text = "Audited {routers.size.with_noun("router", "routers")}.\n"
+  text += ignored_line(routers, range, ignored)
   if not damaged.is_empty() {
     text += "The audit is incomplete, since these dumps are damaged or unreadable: {listed(damaged)}\n"
   }
@@ -288,12 +307,13 @@ pub spec fn report_text(
   routers: [Router],
   misnamed: [Text],
   range: Range,
+  ignored: Range?,
   sets: [AnycastSet],
   differing: List<Difference>?,
 ) -> [u8] {
   dump_sections_text(routers, range, sets)
     + (if differing is some(found) { inventory_section_text(found) } else { "" })
-    + summary_text(routers, misnamed)
+    + summary_text(routers, misnamed, range, ignored)
     + incomplete_line("these routers have no dump", differences.missing_routers(differing else []))
 }
 
@@ -307,8 +327,14 @@ pub fn audit(
   ignored: Range?,
   differing: List<Difference>?,
 ) -> Report {
-  claim result.text
-    == report_text(routers, misnamed, range, anycast.disagreeing_sets(routers, ignored), differing)
+  claim result.text == report_text(
+    routers,
+    misnamed,
+    range,
+    ignored,
+    anycast.disagreeing_sets(routers, ignored),
+    differing,
+  )
 
   // Whatever the layout, no flagged or wider entry and no disagreement is left out of the text.
   claim every router in routers {
@@ -349,7 +375,7 @@ pub fn audit(
   text += wider_section(routers, range)
   text += section("Anycast RP sets whose members disagree", disagreements)
   if differing is some(found) { text += inventory_section(found) }
-  text += summary(routers, misnamed)
+  text += summary(routers, misnamed, range, ignored)
   text += missing_line(missing)
   Report {
     text,
@@ -368,7 +394,7 @@ pub proof fn inventory_only_adds(
   spec plain = audit(routers, misnamed, range, ignored, none)
   spec checked = audit(routers, misnamed, range, ignored, differing)
   spec sections = dump_sections_text(routers, range, anycast.disagreeing_sets(routers, ignored))
-  spec ending = summary_text(routers, misnamed)
+  spec ending = summary_text(routers, misnamed, range, ignored)
   claim plain.text == sections + ending and sections.ends_with("\n") and ending.ends_with("\n")
   claim checked.text.starts_with(sections + inventory_section_text(differing) + ending)
   claim checked.verdict.exit_code >= plain.verdict.exit_code

@@ -16,3 +16,10 @@ test listed {
   ["Zürich 1", "a.b"]      => "Zürich 1, a.b"
   ["a", "b\nc\u{1b}", "d"] => "a, b\u{fffd}c\u{fffd}, d"
 }
+
+test "a large count of ignored entries has commas" {
+  entry = Entry { source: :wildcard, group: 0xefff_0001, prefix_length: 32, line: 1 }
+  router = Router("edge-1", Dump { anycast_rps: [], entries: List.filled(602, entry), faults: [] })
+  expect ignored_line([router, router], shared_trees.standard_range, Range.read("239.255.0.0/16"))
+    == "Ignored 1,204 entries in 239.255.0.0/16.\n"
+}

@@ -129,6 +129,14 @@ fn Range.has_wider(self, entry: Entry) -> Bool {
     and Int(entry.group) >> host_bits == Int(@first) >> host_bits
 }
 
+// Whether the entry is flagged or wider.
+pub fn Range.has_shared_tree(self, entry: Entry) -> Bool {
+  require entry.is_valid()
+  claim result == (should_flag(self, entry) or is_wider(self, entry))
+
+  (entry.source is :wildcard and @contains(entry.group)) or @has_wider(entry)
+}
+
 // Returns the wider entries, in their order.
 pub fn wider(entries: [Entry], range: Range) -> List<Entry> {
   proved require entries.all(entry => entry.is_valid())
