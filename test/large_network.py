@@ -1,7 +1,8 @@
 #!/usr/bin/env python3
 """Runs the built program, $PROGRAM, on a random network, and works out its whole report again.
 
-It's then checked against its printed inventory, with half of the routers renamed in that.
+It's then audited with a block of groups ignored, and is checked against its printed inventory, with
+half of the routers renamed in that.
 
 The optional arguments are the number of routers and the number of entries that each has.
 """
@@ -16,6 +17,7 @@ from pathlib import Path
 ROUTERS, ENTRIES = map(int, sys.argv[1:] or (200, 1000))
 MEMBERS_PER_SET = 4
 SSM_RANGE = IPv4Network("232.128.0.0/9")
+IGNORED = IPv4Network("232.0.0.0/8")  # This has half of the groups, and all of the range.
 rng = random.Random(1)
 
 
@@ -30,6 +32,7 @@ def random_entry():
 
 Path("dumps").mkdir()
 tree_lines, anycast_lines, rps = [], [], {}
+unignored_lines, ignored_count = [], 0
 for first in range(0, ROUTERS, MEMBERS_PER_SET):
     rp = IPv4Address("10.0.0.1") + first
     entries = [random_entry() for _ in range(ENTRIES)]
@@ -50,21 +53,26 @@ for first in range(0, ROUTERS, MEMBERS_PER_SET):
         ]
         if flagged:
             tree_lines += [f"  {name}", *flagged]
+        ignored_count += sum(group in IGNORED for _, group in kept) - len(flagged)
 
     disputed = set.union(*known.values()) - set.intersection(*known.values())
     if disputed:
         anycast_lines.append(f"  {rp}")
+    if any(group not in IGNORED for group, _ in disputed):
+        unignored_lines.append(f"  {rp}")
     for group, source in sorted(disputed):
         having = ", ".join(name for name in known if (group, source) in known[name])
         lacking = ", ".join(name for name in known if (group, source) not in known[name])
         anycast_lines.append(f"    ({source}, {group}) known to {having}; missing from {lacking}")
+        if group not in IGNORED:
+            unignored_lines.append(anycast_lines[-1])
 
-sections = [
+opening = [
     f"Routers with shared-tree state in {SSM_RANGE}:",
     *tree_lines,
     "Anycast RP sets whose members disagree:",
-    *anycast_lines,
 ]
+sections = [*opening, *anycast_lines]
 summary = f"Audited {ROUTERS:,} routers."
 
 
@@ -78,6 +86,9 @@ def check(options, exit_code, expected, warning_count=0):
 
 
 check([], 1, [*sections, summary])
+
+ignored_line = f"Ignored {ignored_count:,} entries in {IGNORED}."
+check(["--ignore", str(IGNORED)], 1, [*opening, *unignored_lines, summary, ignored_line])
 
 inventory = [f"router {name} anycast-rp {rp}" for name, rp in rps.items()]
 check(["--print-inventory"], 0, [*inventory, "end"])

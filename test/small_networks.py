@@ -4,7 +4,8 @@
 No proof covers the parser or its glue, so these have all that either could lose: each prefix length,
 repeated entries, routers in several sets, odd names, damaged dumps and stray files. There are few
 addresses and names, so that they often meet. Each network is also checked against an inventory that's
-nearly right, and against the one that the program prints for it.
+nearly right, and against the one that the program prints for it, and is run again with a block of
+groups ignored.
 """
 
 import os
@@ -12,12 +13,14 @@ import random
 import re
 import subprocess
 from collections import namedtuple
+from concurrent.futures import ThreadPoolExecutor
 from ipaddress import IPv4Address, IPv4Network
 from pathlib import Path
 
 NETWORKS = 200
 NAMES = ["a", "a.b", "a-b", "a.dump", "B", ".hidden", "-x", "192.0.2.1", "edge 1", "Zürich"]
 RANGES = ["232.0.0.0/8", "224.0.0.0/4", "232.0.0.0/7", "232.255.255.255/32"]
+BLOCKS = [*RANGES, "224.0.0.0/5", "224.0.0.0/32", "233.0.0.0/8", "239.255.0.0/16"]
 GROUPS = ["224.0.0.0", "231.255.255.255", "232.0.0.0", "232.255.255.255", "233.0.0.0"]
 HOSTS = ["1.0.0.0", "9.0.0.1", "10.0.0.1", "223.255.255.255"]  # In order as numbers, but not as text.
 BAD_LINES = ["(*, 10.0.0.1)", "(*, 232.0.0.0/33)", "(232.0.0.0, 232.0.0.0)", "(*, 232.0."]
@@ -83,6 +86,19 @@ def is_flagged(entry, ssm_range):
 def is_wider(entry, ssm_range):
     prefix = IPv4Network((entry.group, entry.prefix_length), strict=False)
     return not is_flagged(entry, ssm_range) and prefix.supernet_of(IPv4Network(ssm_range))
+
+
+def without_ignored(router, ssm_range, block):
+    def is_kept(entry):
+        if entry.source == "*" and (is_flagged(entry, ssm_range) or is_wider(entry, ssm_range)):
+            return True
+        return IPv4Address(entry.group) not in IPv4Network(block)
+
+    return router._replace(entries=[entry for entry in router.entries if is_kept(entry)])
+
+
+def entry_count(routers):
+    return sum(len(router.entries) for router in routers)
 
 
 def shared_tree_lines(routers, ssm_range, is_listed):
@@ -177,7 +193,11 @@ def section(title, lines):
     return [f"{title}:", *lines] if lines else [f"{title}: none"]
 
 
-def expected_outcome(routers, strays, ssm_range, inventory):
+def expected_outcome(routers, strays, ssm_range, inventory, block):
+    if block:
+        kept = [without_ignored(router, ssm_range, block) for router in routers]
+        ignored_count = entry_count(routers) - entry_count(kept)
+        routers = kept
     trees = list(shared_tree_lines(routers, ssm_range, is_flagged))
     wider = list(shared_tree_lines(routers, ssm_range, is_wider))
     sets = list(anycast_lines(routers))
@@ -189,6 +209,9 @@ def expected_outcome(routers, strays, ssm_range, inventory):
         *(section("Routers that differ from the inventory", differences) if inventory else []),
         "Audited 1 router." if len(routers) == 1 else f"Audited {len(routers)} routers.",
     ]
+    if block:
+        noun = "entry" if ignored_count == 1 else "entries"
+        lines.append(f"Ignored {ignored_count} {noun} in {block}.")
     if damaged := ", ".join(router.name for router in routers if router.fault_count):
         warning = "The audit is incomplete, since these dumps are damaged or unreadable"
         lines.append(f"{warning}: {damaged}")
@@ -216,10 +239,11 @@ def run_program(folder, ssm_range, *options):
     return subprocess.run(command, capture_output=True, encoding="utf-8")
 
 
-def check_audit(folder, routers, strays, ssm_range, inventory=None):
-    run = run_program(folder, ssm_range, *(["--inventory", f"{folder}.txt"] if inventory else []))
+def check_audit(folder, routers, strays, ssm_range, inventory=None, block=None):
+    options = ["--inventory", f"{folder}.txt"] if inventory else []
+    run = run_program(folder, ssm_range, *options, *(["--ignore", block] if block else []))
     actual = run.returncode, run.stdout.splitlines()
-    expected = expected_outcome(routers, strays, ssm_range, inventory)
+    expected = expected_outcome(routers, strays, ssm_range, inventory, block)
     assert actual == expected, (folder, actual, expected)
     fault_count = sum(router.fault_count for router in routers)
     skipped_count = sum(not name.startswith(".") for name in strays)
@@ -229,8 +253,10 @@ def check_audit(folder, routers, strays, ssm_range, inventory=None):
     return run.returncode
 
 
-exit_codes, printing_exit_codes = set(), set()
-for seed in range(NETWORKS):
+exit_codes, ignoring_exit_codes, printing_exit_codes = set(), set(), set()
+
+
+def check_network(seed):
     rng = random.Random(seed)
     folder = Path(f"network-{seed}")
     folder.mkdir()
@@ -243,6 +269,10 @@ for seed in range(NETWORKS):
     exit_code = check_audit(folder, routers, strays, ssm_range)
     exit_codes.add((exit_code, check_audit(folder, routers, strays, ssm_range, inventory)))
 
+    check_audit(folder, routers, strays, ssm_range, inventory, block=rng.choice(BLOCKS))
+    with_all_ignored = check_audit(folder, routers, strays, ssm_range, block="224.0.0.0/4")
+    ignoring_exit_codes.add((exit_code, with_all_ignored))
+
     printing = run_program(folder, ssm_range, "--print-inventory")
     actual = printing.returncode, printing.stdout.splitlines()
     assert actual == expected_printing(routers, exit_code), (folder, actual)
@@ -252,6 +282,14 @@ for seed in range(NETWORKS):
         exact = {router.name: router.anycast_rps for router in routers}
         assert check_audit(folder, routers, strays, ssm_range, exact) == exit_code, folder
 
+
+# Most of the time goes on starting the program, so several networks are checked at once.
+with ThreadPoolExecutor(4) as pool:
+    list(pool.map(check_network, range(NETWORKS)))
+
 # An inventory has kept and raised each exit code that it can, and has lowered none.
 assert exit_codes == {(0, 0), (0, 1), (0, 2), (1, 1), (1, 2), (2, 2)}, exit_codes
 assert printing_exit_codes == {0, 2}, printing_exit_codes
+
+# An ignored block has made an audit clean, but has changed no other exit code.
+assert ignoring_exit_codes == {(0, 0), (1, 0), (1, 1), (2, 2)}, ignoring_exit_codes
