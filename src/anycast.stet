@@ -197,6 +197,12 @@ fn disagreements_in(routers: [Router], address: u32, ignored: Range?) -> List<Di
   })
 }
 
+spec fn found_in(routers: [Router], addresses: [u32], ignored: Range?) -> [(u32, Disagreement)] {
+  addresses.flat_map(
+    address => disagreements_in(routers, address, ignored).map(found => (address, found))
+  )
+}
+
 // Returns the sets in the order of their addresses, and each one's disagreements by group and
 // source. Members aren't compared on the groups in the `ignored` block.
 pub fn disagreeing_sets(routers: [Router], ignored: Range?) -> List<AnycastSet> {
@@ -221,9 +227,12 @@ pub fn disagreeing_sets(routers: [Router], ignored: Range?) -> List<AnycastSet> 
     }
   }
 
+  claim flattened(result) == found_in(routers, sorted_addresses(routers), ignored)
+
   addresses = sorted_addresses(routers)
   var sets = List<AnycastSet>()
   for at, address in addresses {
+    invariant flattened(sets) == found_in(routers, addresses[..at], ignored)
     invariant every done in addresses[..at] {
       every flow: Flow {
         if is_disputed(routers, done, flow) and not is_ignored(ignored, flow) {
@@ -237,4 +246,53 @@ pub fn disagreeing_sets(routers: [Router], ignored: Range?) -> List<AnycastSet> 
   }
 
   sets
+}
+
+// Each disagreement with its set's address, in the report's order.
+pub spec fn flattened(sets: [AnycastSet]) -> [(u32, Disagreement)] {
+  sets.flat_map(set => set.disagreements.map(found => (set.address, found)))
+}
+
+proof fn skipping_is_filtering(members: [Member], flows: [Flow], block: Range) {
+  claim flows.filter_map(flow => if is_ignored(block, flow) {
+    none
+  } else {
+    disagreement_on(members, flow)
+  })
+    == flows
+      .filter_map(flow => disagreement_on(members, flow))
+      .filter(found => not is_ignored(block, found.flow))
+
+  if not flows.is_empty() {
+    skipping_is_filtering(members, flows[..flows.size - 1], block)
+  }
+}
+
+proof fn sets_keep_the_rest(routers: [Router], addresses: [u32], block: Range) {
+  claim found_in(routers, addresses, block)
+    == found_in(routers, addresses, none).filter(((_, found)) => not is_ignored(block, found.flow))
+
+  address = addresses.last() else return
+  sets_keep_the_rest(routers, addresses[..addresses.size - 1], block)
+  members = members_of(routers, address)
+  skipping_is_filtering(members, sorted_flows(members), block)
+  prove disagreements_in(routers, address, block)
+    == disagreements_in(routers, address, none).filter(found => not is_ignored(block, found.flow))
+  spec before = found_in(routers, addresses[..addresses.size - 1], none)
+  spec all = disagreements_in(routers, address, none).map(found => (address, found))
+  spec rest = disagreements_in(routers, address, block).map(found => (address, found))
+  prove rest == all.filter(((_, found)) => not is_ignored(block, found.flow))
+  prove found_in(routers, addresses, none) == before + all
+  prove found_in(routers, addresses, block)
+    == found_in(routers, addresses[..addresses.size - 1], block) + rest
+  filter_join(before, all, ((_, found)) => not is_ignored(block, found.flow))
+}
+
+// Outside the block, the same disagreements are found, with the same members, in the same order.
+pub proof fn ignoring_keeps_the_rest(routers: [Router], block: Range) {
+  claim flattened(disagreeing_sets(routers, block))
+    == flattened(disagreeing_sets(routers, none))
+      .filter(((_, found)) => not is_ignored(block, found.flow))
+
+  sets_keep_the_rest(routers, sorted_addresses(routers), block)
 }

@@ -364,6 +364,15 @@ pub fn audit(
       and anycast.disagreeing_sets(routers, ignored).is_empty()
       and (differing else []).is_empty())
 
+  // No audit passes for clean while members disagree on a group that isn't ignored.
+  claim if result.verdict is :clean {
+    every address: u32 {
+      every flow: anycast.Flow {
+        if anycast.is_disputed(routers, address, flow) { anycast.is_ignored(ignored, flow) }
+      }
+    }
+  }
+
   trees = shared_tree_lines(routers, range, :flagged)
   disagreements = anycast_lines(routers, ignored)
   missing = differences.missing_routers(differing else [])
@@ -398,4 +407,16 @@ pub proof fn inventory_only_adds(
   claim plain.text == sections + ending and sections.ends_with("\n") and ending.ends_with("\n")
   claim checked.text.starts_with(sections + inventory_section_text(differing) + ending)
   claim checked.verdict.exit_code >= plain.verdict.exit_code
+}
+
+// An ignored block neither hides that an audit is incomplete, nor makes it so.
+pub proof fn ignoring_keeps_incomplete(
+  routers: [Router],
+  misnamed: [Text],
+  range: Range,
+  block: Range,
+  differing: List<Difference>?,
+) {
+  claim (audit(routers, misnamed, range, block, differing).verdict is :incomplete)
+    == (audit(routers, misnamed, range, none, differing).verdict is :incomplete)
 }
