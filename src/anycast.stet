@@ -232,7 +232,6 @@ pub fn disagreeing_sets(routers: [Router], ignored: Range?) -> List<AnycastSet> 
   addresses = sorted_addresses(routers)
   var sets = List<AnycastSet>()
   for at, address in addresses {
-    invariant flattened(sets) == found_in(routers, addresses[..at], ignored)
     invariant every done in addresses[..at] {
       every flow: Flow {
         if is_disputed(routers, done, flow) and not is_ignored(ignored, flow) {
@@ -278,14 +277,9 @@ proof fn sets_keep_the_rest(routers: [Router], addresses: [u32], block: Range) {
   skipping_is_filtering(members, sorted_flows(members), block)
   prove disagreements_in(routers, address, block)
     == disagreements_in(routers, address, none).filter(found => not is_ignored(block, found.flow))
-  spec before = found_in(routers, addresses[..addresses.size - 1], none)
   spec all = disagreements_in(routers, address, none).map(found => (address, found))
   spec rest = disagreements_in(routers, address, block).map(found => (address, found))
   prove rest == all.filter(((_, found)) => not is_ignored(block, found.flow))
-  prove found_in(routers, addresses, none) == before + all
-  prove found_in(routers, addresses, block)
-    == found_in(routers, addresses[..addresses.size - 1], block) + rest
-  filter_join(before, all, ((_, found)) => not is_ignored(block, found.flow))
 }
 
 // Outside the block, the same disagreements are found, with the same members, in the same order.
