@@ -60,8 +60,8 @@ a flagged one still makes the exit code at least 1. Every other entry in the blo
 - If the folder's path has a line feed in it, the parser's sandbox makes every dump unreadable. Naming
   the folder through a link gets round that.
 - `--range` takes one network inside 224.0.0.0/4, with a prefix length and no bits set past it.
-- The ignored block may overlap the range. A faulty or second `--ignore` is refused even with
-  `--print-inventory`.
+- The ignored block may overlap the range. Members then aren't compared on the groups that are in both.
+- A faulty or second `--ignore` is refused even with `--print-inventory`.
 - Routers are listed in the order of their files' names, entries in the order of their lines, sets by
   address, and disagreements by group and then source.
 - A router with no dump comes where its dump would, so a missing core-4 comes before core. It's named

@@ -56,6 +56,28 @@ Other skipped names, such as notes.txt or a subfolder named london, don't change
 unless it has an inventory, an audit can still exit with 0 without a router whose dump is core-4.txt or
 london/core-4.dump.
 
+## Ignoring a block of groups
+
+Some groups are meant to stay within a site, so a set's members always disagree on them.
+`--ignore NETWORK` leaves out each entry whose group address is inside that block, whatever its source
+or prefix length, unless it's flagged or wider:
+
+    $ tmp/main --ignore 239.255.0.0/16 testdata/site-local
+    Routers with shared-tree state in 232.0.0.0/8: none
+    Anycast RP sets whose members disagree: none
+    Audited 3 routers.
+    Ignored 5 entries in 239.255.0.0/16.
+
+The count covers every dump, even a damaged one or one whose router is in no set, and a repeated entry
+counts each time. NETWORK is written as for `--range`. A faulty one, or a second `--ignore`, is refused
+with no report and exit code 2.
+
+**A flagged or wider entry can't be ignored.** Even in the block, it's listed as usual and isn't counted,
+and a flagged one still makes the exit code at least 1.
+
+A bad line still damages its dump, whatever group it names. Line numbers, the members of each set, the
+differences from an inventory and what `--print-inventory` prints all stay as they are.
+
 ## The dumps
 
 The file core-1.dump is the dump of the router core-1. The Python parser, legacy/route_dump.py,
@@ -131,16 +153,17 @@ own files, and the system's programs and libraries, which on Linux include all o
 **Proved,** for whatever the folder's listing gives, the parser returns and the inventory holds:
 
 - That check accepts exactly the entries described above, and only those are audited.
-- The text of `--range` is read as the network that it spells, and only a multicast one is accepted.
+- The text of `--range` or `--ignore` is read as the network that it spells, and only a multicast one is
+  accepted.
 - Each ROUTER.dump in the folder becomes one router, and nothing else does. The router has just the
   entries and anycast sets that the parser returned for that file, or none if it was unreadable.
 - The misnamed dumps are exactly the names described above, in the order of their bytes.
 - Among a router's entries, those flagged are exactly the wildcard ones whose group address is
   inside the range. The wider ones are exactly the other wildcards whose prefix shares an address with
   the range, and each of those takes in all of it.
-- A disagreement is found exactly when one member of a set knows a source for a group, and another
-  member's intact dump lacks it. It names every member that knows it and every member that lacks it,
-  and no other router.
+- A disagreement is found exactly when one member of a set knows a source for a group that isn't
+  ignored, and another member's intact dump lacks it. It names every member that knows it and every
+  member that lacks it, and no other router.
 - An accepted inventory has no bad line, has an `end`, lists a router, and gives just the routers and
   sets that are on its lines. What each line says, and which are bad, is only tested.
 - The differences are exactly those in the table above, with the routers in the order of their dumps'
@@ -155,6 +178,10 @@ own files, and the system's programs and libraries, which on Linux include all o
 - With an inventory, an audit exits with 0 or 1 only if every listed router's dump was read in full,
   and with 0 only if the routers and their sets are exactly those listed.
 - An accepted inventory only adds lines to the report, and never lowers the exit code.
+- `--ignore` changes the report only by dropping the disagreements on groups in its block, and adding its
+  line. The other disagreements keep their sets, members and order. The count is that of the entries in
+  the block that are neither flagged nor wider.
+- An audit is incomplete with `--ignore` exactly when it's incomplete without it.
 - `--print-inventory` prints nothing, and exits with 2, if a dump is damaged, unreadable or misnamed.
   The routers and sets that it sets out to print show no difference from the folder, given that no two
   files have the same name. Writing them as text, and reading that back, is only tested.
@@ -170,7 +197,7 @@ libraries.
 
 - The Python parser and its glue, src/parser.py, and that they're given the folder that was named.
   Scripts work out the whole report again for 200 small, odd networks, and for one of 200,000 entries,
-  with and without an inventory.
+  with and without an inventory or an ignored block.
 - How an inventory's lines are read, which names it can hold, and that it's refused for a repeated
   router or a line after `end`. A script checks that its lines and addresses follow a dump's rules.
 - The text of a printed inventory, and that it's accepted when it's given back.
@@ -181,6 +208,6 @@ libraries.
 - That sets and disagreements are in order, and that none is listed twice, nor any member within one.
   The same goes for the lines under a router that differs, and no such router is listed twice.
 - The default range, the messages on standard error, `--help`, and the exit code for a wrong command
-  line.
+  line, such as one with a second `--ignore`.
 
 Four million entries take about half a minute.
