@@ -152,29 +152,30 @@ own files, and the system's programs and libraries, which on Linux include all o
 
 **Proved,** for whatever the folder's listing gives, the parser returns and the inventory holds:
 
-- That check accepts exactly the entries described above, and only those are audited.
+- Every audited entry has a multicast group, a prefix length from 0 to 32, and a unicast or wildcard
+  source.
 - The text of `--range` or `--ignore` is read as the network that it spells, and only a multicast one is
   accepted.
 - Each ROUTER.dump in the folder becomes one router, and nothing else does. The router has just the
   entries and anycast sets that the parser returned for that file, or none if it was unreadable.
-- The misnamed dumps are exactly the names described above, in the order of their bytes.
-- Among a router's entries, those flagged are exactly the wildcard ones whose group address is
-  inside the range. The wider ones are exactly the other wildcards whose prefix shares an address with
-  the range, and each of those takes in all of it.
+- The misnamed dumps are exactly those described under "Running it", in the order of their names' bytes.
+- An entry is flagged exactly when it's a wildcard whose group address is inside the range. Any other
+  wildcard is listed as wider exactly when its prefix overlaps the range, and it then covers all of it.
 - A disagreement is found exactly when one member of a set knows a source for a group that isn't
   ignored, and another member's intact dump lacks it. It names every member that knows it and every
   member that lacks it, and no other router.
-- An accepted inventory has no bad line, has an `end`, lists a router, and gives just the routers and
-  sets that are on its lines. What each line says, and which are bad, is only tested.
-- The differences are exactly those in the table above, with the routers in the order of their dumps'
-  names.
-- The report has one line for each flagged or wider entry, under its router in that section, for each
-  disagreement, under its set, and for each difference, under its router, and no other findings. It
-  names each misnamed dump and each router with no dump. No name can add a line to it.
+- An inventory is accepted only if it has an `end`, lists a router, and no line was found to be bad. It
+  then gives just the routers and sets that were read from its lines. Reading them is only tested.
+- The differences from an inventory are exactly those in the table under "The inventory", with the
+  routers in the order of their dumps' names.
+- The report has a line for each flagged or wider entry, disagreement and difference, under the right
+  router or set, and no other findings. It names each misnamed dump and each router with no dump. No
+  name can add a line to it.
 - An audit prints that report and nothing else on standard output, and only after the last dump has
-  been parsed. It exits with 2 if any dump is damaged, unreadable, misnamed or missing, or else with 1
-  if there's a flagged entry, a disagreement or a difference, or else with 0. It also exits with 2 if
-  the inventory is refused, the folder can't be listed or has no dumps, or the report can't be written.
+  been parsed.
+- An audit exits with 2 if any dump is damaged, unreadable, misnamed or missing. It also does if the
+  inventory is refused, the folder can't be listed or has no dumps, or the report can't be written.
+  Otherwise it exits with 1 if there's a flagged entry, a disagreement or a difference, and with 0 if not.
 - With an inventory, an audit exits with 0 or 1 only if every listed router's dump was read in full,
   and with 0 only if the routers and their sets are exactly those listed.
 - An accepted inventory only adds lines to the report, and never lowers the exit code.
@@ -183,30 +184,33 @@ own files, and the system's programs and libraries, which on Linux include all o
   the block that are neither flagged nor wider.
 - An audit is incomplete with `--ignore` exactly when it's incomplete without it.
 - `--print-inventory` prints nothing, and exits with 2, if a dump is damaged, unreadable or misnamed.
-  The routers and sets that it sets out to print show no difference from the folder, given that no two
-  files have the same name. Writing them as text, and reading that back, is only tested.
-- The Stet code changes no file and runs no other program.
+  The inventory that it works out has exactly the folder's routers and their sets. Writing that as
+  text, and reading it back, is only tested.
+- The Stet code changes no file, and runs no program but the parser.
 
 **Where the proofs stop.** They start from the options that Stet's library has read, the folder's
 listing, the parser's answers and the inventory's bytes. So they wouldn't notice a parser that lost or
-misread an entry, or took a damaged dump for a whole one. They say nothing about a run that crashes or
-runs out of memory, beyond what it may print or change first, and they rely on the claims of Stet's
-libraries.
+misread an entry, or took a damaged dump for a whole one: "intact" and "read in full" mean only that the
+parser reported no fault. The folder is listed once, so a dump that's added later isn't seen. A run may
+still crash or run out of memory, and the proofs rely on the claims of Stet's libraries.
 
 **Only tested:**
 
 - The Python parser and its glue, src/parser.py, and that they're given the folder that was named.
   Scripts work out the whole report again for 200 small, odd networks, and for one of 200,000 entries,
   with and without an inventory or an ignored block.
-- How an inventory's lines are read, which names it can hold, and that it's refused for a repeated
-  router or a line after `end`. A script checks that its lines and addresses follow a dump's rules.
+- That a valid inventory is accepted, how it's split into lines, what each line says and which are bad,
+  and which names it can hold. That it's refused for a repeated router or a line after `end`. A script
+  checks that its lines and addresses follow a dump's rules.
 - The text of a printed inventory, and that it's accepted when it's given back.
-- That a dump is noticed if it's cut short, has a bad line or a run of zeros, or changes while it's
-  being read. A dump has no checksum, so damage that leaves only good lines isn't noticed.
-- That the check and the sandbox do stop a faulty parser. test/faulty_parser.py puts one in a copy of
-  the built program.
-- That sets and disagreements are in order, and that none is listed twice, nor any member within one.
-  The same goes for the lines under a router that differs, and no such router is listed twice.
+- That a dump is noticed if it's cut short, has a bad line or a run of zeros, or if its size or
+  modification time changes while it's being read. A dump has no checksum, so damage that leaves only
+  good lines isn't noticed, and one that's half overwritten can pass for whole. To replace a dump
+  safely, rename the new one over it.
+- That the check on entries lets every valid one through, and that it and the sandbox do stop a faulty
+  parser. test/faulty_parser.py puts one in a copy of the built program.
+- The order of sets, disagreements, their members, and the lines under a router that differs. That
+  none of those is listed twice, nor any router that differs.
 - The default range, the messages on standard error, `--help`, and the exit code for a wrong command
   line, such as one with a second `--ignore`.
 
