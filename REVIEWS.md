@@ -40,3 +40,46 @@ None of these breaks README.md or NOTES.md, but each could hurt a user. The firs
 6. **A folder under /dev/shm can't be audited,** even through a link. The run exits with 2, and says
    "the foreign module src/parser can't start: a setting can't grant it …". Neither page mentions this.
    A folder with a line feed in its path fails too, as NOTES.md says.
+
+## 2027-01-07, second review, at 3a5f518
+
+**No bug found.** I looked where the review above didn't.
+
+### What I tried, on the built program
+- 3,000 random networks against a new model, written from README.md and NOTES.md. They had groups on
+  the edges of the range and the ignored block, odd spacing, damaged dumps and inventories. Every report
+  and exit code matched.
+- Every Unicode character in a router's name, and a printed inventory of all those it can hold, given back.
+- Folders named through `..` after a link, or with a trailing space or shell characters. Dumps that are
+  hard links, chains or loops of links, or devices. Python files in the folder named like the parser's.
+- The program installed under odd paths, and run with an empty or misleading environment, few open
+  files or little memory. A run that's suspended, and an inventory that takes 70 s to arrive.
+- Slow readers of both output streams, on a pipe, a socket and a terminal. No line was lost.
+- Size: 1,275 dumps of different lengths in one run, 20 million entries in one dump (200 s), 20,000 sets
+  of two (7 s), 2,000 members in one set (7 s), 500,000 disagreements (5 s), 200 MB of random bytes (6 s),
+  and lines meant to make the parser's patterns backtrack (under 1 s).
+
+### For the owner to decide
+These are besides the six above. None breaks SPEC.md, and the first five can exit with 0.
+
+1. **Dumps that are replaced during a run can be compared across two collections.** core-1 knew only
+   source A for a group, and core-2 only B. Between the reading of the two, I renamed new dumps over
+   both, with the sources swapped. The audit found nothing and gave no warning, though the members
+   disagreed both before and after. Members that agreed both before and after were likewise reported as
+   disagreeing. README.md and NOTES.md call renaming safe, but that holds only for each dump by itself.
+   Should a folder that changes during the run make the audit incomplete?
+2. **Nothing shows whose a dump is, or how old.** With core-2.dump as a link to core-1.dump, or a copy of
+   it dated 2017, the set agrees and the audit is clean, even with an inventory. And a backup named
+   core-1.old.dump counts as a router, and disagrees with core-1. Should a dump give its router and time?
+3. **A shared tree over the whole range can exit with 0.** With `--range 232.1.0.0/16`, `(*, 232.0.0.0/8)`
+   is listed as wider, which a job that reads only the exit code won't see. The same prefix can also go
+   either way: by default, `(*, 232.0.0.0/7)` exits with 1, and `(*, 233.0.0.0/7)` with 0. An earlier
+   ticket asked for this, for the sake of catch-alls. Should only a true catch-all be let off?
+4. **`--range` replaces the standard range.** With `--range 239.232.0.0/16`, `(*, 232.1.1.1)` passes, and
+   a second `--range` is refused. So a network that uses both ranges needs two runs.
+5. **A dump with a hidden name can be left out with no warning.** A wildcard in the range passed in a file
+   named just .dump, as a script with an empty router name would write, and in .b.dump.Xy12Ab, as a copy
+   under way may be named. Without an inventory, nothing shows that the router is absent.
+6. **A low limit on file size stops every audit,** though the audit writes no file. After `ulimit -f 100`
+   in bash, testdata/dumps exits with 101 and a panic, and wrongly says "the program has too many open
+   files". A limit of 512 KB fails too, and one of 600 KB works.
