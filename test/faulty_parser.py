@@ -6,29 +6,24 @@ the guard in src/parser.stet. In the copy, each dump is a Python expression for 
 """
 
 import os
-import shutil
 import subprocess
+import sys
 import tempfile
 import unittest
 from ipaddress import IPv4Address
 from pathlib import Path
 
-PROGRAM = Path("faulty", Path(os.environ["PROGRAM"]).name).resolve()
+sys.dont_write_bytecode = True
+
+from program_copies import copy_program
+
 FAULTY_PARSE = """
 import os
 
 def parse(file):
     return eval(file.read())
 """
-
-
-def setUpModule():
-    shutil.copytree(f"{os.environ['PROGRAM']}.foreign", f"{PROGRAM}.foreign", symlinks=True)
-    shutil.copy(os.environ["PROGRAM"], PROGRAM)
-    [parser] = PROGRAM.parent.rglob("route_dump.py")
-    parser.write_text(parser.read_text() + FAULTY_PARSE)
-    for compiled in parser.parent.rglob("route_dump.*.pyc"):
-        compiled.unlink()
+PROGRAM = copy_program("faulty", FAULTY_PARSE)
 
 
 def address(text):
