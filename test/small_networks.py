@@ -5,18 +5,24 @@ No proof covers the parser or its glue, so these have all that either could lose
 repeated entries, routers in several sets, odd names, damaged dumps and stray files. There are few
 addresses and names, so that they often meet. Each network is also checked against an inventory that's
 nearly right, and against the one that the program prints for it, and is run again with a block of
-groups ignored.
+groups ignored. Last, it's run while its folder is changed.
 """
 
 import os
 import random
 import re
 import subprocess
+import sys
 from collections import namedtuple
 from concurrent.futures import ThreadPoolExecutor
 from ipaddress import IPv4Address, IPv4Network
 from pathlib import Path
 
+sys.dont_write_bytecode = True
+
+from program_copies import PausingProgram
+
+PAUSING_PROGRAM = PausingProgram()
 NETWORKS = 200
 NAMES = ["a", "a.b", "a-b", "a.dump", "B", ".hidden", "-x", "192.0.2.1", "edge 1", "Zürich"]
 RANGES = ["232.0.0.0/8", "224.0.0.0/4", "232.0.0.0/7", "232.255.255.255/32"]
@@ -29,8 +35,14 @@ BAD_LINES = ["(*, 10.0.0.1)", "(*, 232.0.0.0/33)", "(232.0.0.0, 232.0.0.0)", "(*
 STRAY_STEMS = [*NAMES, "", "A", "Z\udc80", "a\nb"]
 STRAY_ENDINGS = [".DUMP", ".dUmP.1", ".dump.gz", ".dump~", ".dumps", ".dum", "dump", ".txt"]
 
+# What may happen to a dump during an audit. Each of the last three changes alters just one thing.
+CHANGES = ["rename over", "rewrite", "remove", "remove and write", "twin", "grow", "touch"]
+HARMLESS = ["leave", "read", "chmod", "hard link"]
+COLLECTED_AT = (1_700_000_000, 1_700_000_000)
+
 Entry = namedtuple("Entry", "line source group prefix_length")
 Router = namedtuple("Router", "name anycast_rps entries fault_count")
+Skipped = namedtuple("Skipped", "misnamed warning_count")
 
 
 def write_router(rng, folder, name):
@@ -77,6 +89,11 @@ def misnamed_dumps(routers, strays):
     for name in sorted(strays, key=os.fsencode):
         if not name.startswith(".") and ".dump" in name.lower() and not name.startswith(dumps):
             yield re.sub("[\n\udc80]", "\ufffd", name)
+
+
+def skipped_files(routers, strays):
+    warning_count = sum(not name.startswith(".") for name in strays)
+    return Skipped(list(misnamed_dumps(routers, strays)), warning_count)
 
 
 def is_flagged(entry, ssm_range):
@@ -193,7 +210,7 @@ def section(title, lines):
     return [f"{title}:", *lines] if lines else [f"{title}: none"]
 
 
-def expected_outcome(routers, strays, ssm_range, inventory, block):
+def expected_outcome(routers, skipped, ssm_range, inventory, block):
     if block:
         kept = [without_ignored(router, ssm_range, block) for router in routers]
         ignored_count = entry_count(routers) - entry_count(kept)
@@ -215,7 +232,7 @@ def expected_outcome(routers, strays, ssm_range, inventory, block):
     if damaged := ", ".join(router.name for router in routers if router.fault_count):
         warning = "The audit is incomplete, since these dumps are damaged or unreadable"
         lines.append(f"{warning}: {damaged}")
-    if misnamed := ", ".join(misnamed_dumps(routers, strays)):
+    if misnamed := ", ".join(skipped.misnamed):
         warning = "The audit is incomplete, since these files look like dumps but were skipped"
         lines.append(f"{warning}: {misnamed}")
     if missing := ", ".join(missing_routers(routers, inventory)):
@@ -234,26 +251,118 @@ def expected_printing(routers, audit_exit_code):
     return 0, [*lines, "end"]
 
 
-def run_program(folder, ssm_range, *options):
-    command = [os.environ["PROGRAM"], "--range", ssm_range, *options, folder]
+def run_still(arguments):
+    command = [os.environ["PROGRAM"], *arguments]
     return subprocess.run(command, capture_output=True, encoding="utf-8")
 
 
-def check_audit(folder, routers, strays, ssm_range, inventory=None, block=None):
+def check_audit(folder, routers, skipped, ssm_range, inventory=None, block=None, runner=run_still):
     options = ["--inventory", f"{folder}.txt"] if inventory else []
-    run = run_program(folder, ssm_range, *options, *(["--ignore", block] if block else []))
+    run = runner(["--range", ssm_range, *options, *(["--ignore", block] if block else []), folder])
     actual = run.returncode, run.stdout.splitlines()
-    expected = expected_outcome(routers, strays, ssm_range, inventory, block)
+    expected = expected_outcome(routers, skipped, ssm_range, inventory, block)
     assert actual == expected, (folder, actual, expected)
     fault_count = sum(router.fault_count for router in routers)
-    skipped_count = sum(not name.startswith(".") for name in strays)
     missing_count = len(missing_routers(routers, inventory))
     warnings = run.stderr.splitlines()
-    assert len(warnings) == fault_count + skipped_count + missing_count, (folder, warnings)
+    assert len(warnings) == fault_count + skipped.warning_count + missing_count, (folder, warnings)
+    for router in routers:
+        assert not router.fault_count or f"ssm-audit: {router.name}.dump:" in run.stderr, folder
     return run.returncode
 
 
+def check_printing(folder, routers, ssm_range, audit_exit_code, runner=run_still):
+    printing = runner(["--range", ssm_range, "--print-inventory", folder])
+    actual = printing.returncode, printing.stdout.splitlines()
+    assert actual == expected_printing(routers, audit_exit_code), (folder, actual)
+    return printing
+
+
+def apply(event, dump, new_dump):
+    match event:
+        case "add" | "rename over":
+            new_dump.replace(dump)
+        case "rewrite":
+            dump.write_bytes(new_dump.read_bytes())
+        case "remove":
+            dump.unlink()
+        case "remove and write":
+            dump.unlink()
+            dump.write_bytes(new_dump.read_bytes())
+        case "twin":
+            new_dump.write_bytes(dump.read_bytes())
+            os.utime(new_dump, COLLECTED_AT)
+            new_dump.replace(dump)
+        case "grow":
+            dump.write_bytes(dump.read_bytes() + b"\n")
+            os.utime(dump, COLLECTED_AT)
+        case "touch":
+            os.utime(dump, (1_600_000_000, 1_600_000_000))
+        case "read":
+            dump.read_bytes()
+        case "chmod":
+            dump.chmod(0o400)
+        case "hard link":
+            os.link(dump, f"{new_dump}.link")
+
+
+def as_audited(event, old, new, paused):
+    """What the audit should make of a router, if this happens while the paused one's dump is read."""
+    if event in HARMLESS:
+        return old
+    unreadable = Router(new.name, [], [], 1)
+    if event == "add":
+        return unreadable
+
+    read = old
+    if old is paused:
+        if event in ["rewrite", "grow", "touch"]:
+            read = unreadable
+    elif in_usual_order([old.name, paused.name])[0] == paused.name:
+        if event == "remove":
+            read = unreadable
+        elif event in ["rename over", "rewrite", "remove and write"]:
+            read = new
+    return read._replace(fault_count=read.fault_count + 1)
+
+
+def check_changing(rng, folder, routers, skipped, ssm_range):
+    staging = Path(f"{folder}-new")
+    staging.mkdir()
+    old = {router.name: router for router in routers}
+    events = {name: rng.choice(CHANGES if rng.random() < 0.4 else HARMLESS) for name in old}
+    events |= {name: "add" for name in NAMES if name not in old and rng.random() < 0.05}
+    new = {name: write_router(rng, staging, name) for name in in_usual_order(events)}
+    paused = rng.choice(routers)
+    for name in old:
+        os.utime(folder / f"{name}.dump", COLLECTED_AT)
+
+    def change():
+        for name, event in events.items():
+            apply(event, folder / f"{name}.dump", staging / f"{name}.dump")
+
+        # Other files are judged by the names that the run began with, so these make no difference.
+        write_strays(rng, staging)
+        for stray in staging.iterdir():
+            if not stray.name.endswith(".dump") and not (folder / stray.name).exists():
+                stray.rename(folder / stray.name)
+
+    def runner(arguments):
+        return PAUSING_PROGRAM.run(arguments, folder / f"{paused.name}.dump", change)
+
+    audited = [as_audited(events[name], old.get(name), new[name], paused) for name in new]
+    exit_code, _ = expected_outcome(audited, skipped, ssm_range, None, None)
+    if rng.random() < 0.2:
+        check_printing(folder, audited, ssm_range, exit_code, runner)
+    else:
+        inventory = rng.choice([None, write_inventory(rng, Path(f"{folder}.txt"), audited)])
+        block = rng.choice([None, rng.choice(BLOCKS)])
+        check_audit(folder, audited, skipped, ssm_range, inventory, block, runner)
+    return exit_code
+
+
 exit_codes, ignoring_exit_codes, printing_exit_codes = set(), set(), set()
+changing_exit_codes = set()
 
 
 def check_network(seed):
@@ -263,24 +372,24 @@ def check_network(seed):
     names = in_usual_order(rng.sample(NAMES, rng.randint(1, 5)))
     routers = [write_router(rng, folder, name) for name in names]
     ssm_range = rng.choice(RANGES)
-    strays = write_strays(rng, folder)
+    skipped = skipped_files(routers, write_strays(rng, folder))
     inventory = write_inventory(rng, Path(f"{folder}.txt"), routers)
 
-    exit_code = check_audit(folder, routers, strays, ssm_range)
-    exit_codes.add((exit_code, check_audit(folder, routers, strays, ssm_range, inventory)))
+    exit_code = check_audit(folder, routers, skipped, ssm_range)
+    exit_codes.add((exit_code, check_audit(folder, routers, skipped, ssm_range, inventory)))
 
-    check_audit(folder, routers, strays, ssm_range, inventory, block=rng.choice(BLOCKS))
-    with_all_ignored = check_audit(folder, routers, strays, ssm_range, block="224.0.0.0/4")
+    check_audit(folder, routers, skipped, ssm_range, inventory, block=rng.choice(BLOCKS))
+    with_all_ignored = check_audit(folder, routers, skipped, ssm_range, block="224.0.0.0/4")
     ignoring_exit_codes.add((exit_code, with_all_ignored))
 
-    printing = run_program(folder, ssm_range, "--print-inventory")
-    actual = printing.returncode, printing.stdout.splitlines()
-    assert actual == expected_printing(routers, exit_code), (folder, actual)
+    printing = check_printing(folder, routers, ssm_range, exit_code)
     printing_exit_codes.add(printing.returncode)
     if printing.returncode == 0:
         Path(f"{folder}.txt").write_text(printing.stdout, encoding="utf-8")
         exact = {router.name: router.anycast_rps for router in routers}
-        assert check_audit(folder, routers, strays, ssm_range, exact) == exit_code, folder
+        assert check_audit(folder, routers, skipped, ssm_range, exact) == exit_code, folder
+
+    changing_exit_codes.add((exit_code, check_changing(rng, folder, routers, skipped, ssm_range)))
 
 
 # Most of the time goes on starting the program, so several networks are checked at once.
@@ -293,3 +402,6 @@ assert printing_exit_codes == {0, 2}, printing_exit_codes
 
 # An ignored block has made an audit clean, but has changed no other exit code.
 assert ignoring_exit_codes == {(0, 0), (1, 0), (1, 1), (2, 2)}, ignoring_exit_codes
+
+# A change has made each kind of audit incomplete, and what's harmless has left each as it was.
+assert changing_exit_codes == {(0, 0), (0, 2), (1, 1), (1, 2), (2, 2)}, changing_exit_codes
