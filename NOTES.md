@@ -1,6 +1,11 @@
 # Notes
 
 ## Open questions
+Should a dump that's written to during its own reading count as damaged? The ticket says that a changed
+dump is damaged "if it was read". But such a reading can splice two lines into an entry that the router
+never had, and so make up a finding (rules 3 and 4). So it counts as not read, and none of its entries
+is used. Either way it's named, and the exit code is 2.
+
 Should `--ignore` be able to hide a flagged or wider shared tree? Its ticket leaves out every entry in
 the block, "whatever its source or prefix length", but lifts only rule 5. SPEC.md says that a wildcard
 inside the range is always flagged (rule 2), and rule 10 keeps the wider ones in the report too. Until
@@ -30,6 +35,8 @@ a flagged one still makes the exit code at least 1. Every other entry in the blo
 13. A printed inventory, given back with the same folder, is accepted and shows no difference.
 14. A finding on a group outside the ignored block is reported just as it is without `--ignore`.
 15. An audit that is incomplete without `--ignore` is incomplete with it.
+16. An audit never exits with 0 or 1 if a dump changed while the dumps were being read, within
+    README.md's limits.
 
 ## Other rules
 - A unicast address is one from 1.0.0.0 to 223.255.255.255. An anycast RP's address has to be one too.
@@ -55,8 +62,12 @@ a flagged one still makes the exit code at least 1. Every other entry in the blo
   are listed in the order of their names' bytes, and shown as routers' names are.
 - A dump that isn't a regular file, or is a link to somewhere that the parser may not read, is
   unreadable, and makes the audit incomplete.
-- So is a dump whose size or modification time changes while it's being read. Renaming a new dump over
-  the old one is safe.
+- So is a dump whose size or modification time changes during its own reading.
+- A dump that's added during the audit is counted and ordered like any other, and an inventory's router
+  isn't said to have no dump if it has that one. Nor is it if its dump is removed during the audit.
+- A dump that's a link has changed if the file that it leads to has. A new mode, owner or hard link
+  isn't a change.
+- If the folder can't be listed again after the reading, every dump counts as changed.
 - If the folder's path has a line feed in it, the parser's sandbox makes every dump unreadable. Naming
   the folder through a link gets round that.
 - `--range` takes one network inside 224.0.0.0/4, with a prefix length and no bits set past it.

@@ -56,6 +56,24 @@ Other skipped names, such as notes.txt or a subfolder named london, don't change
 unless it has an inventory, an audit can still exit with 0 without a router whose dump is core-4.txt or
 london/core-4.dump.
 
+## Dumps that change during an audit
+
+**Audit once collection has finished.** Dumps from two collections can hide a disagreement, or make one
+up. So a dump has *changed* if it's added, removed or replaced, or gets another size or modification
+time, between the start of the first dump's reading and the end of the last's. That includes renaming a
+new dump over the old one.
+
+A changed dump counts as damaged if it was read, and as unreadable if not. So it's named on standard
+error and at the report's end, its router is never said to be missing a source, `--print-inventory` is
+refused, and the exit code is 2. Other files are judged by the names that the run began with.
+
+The folder is looked at just before the reading and just after, so these can go unseen:
+
+- a change that's undone in time, such as a dump that's added and then removed
+- a change that keeps the dump's size, modification time and inode number. A file that's removed and
+  written again may get its old number back.
+- a half-collected folder that stays still for the whole run
+
 ## Ignoring a block of groups
 
 Some groups are meant to stay within a site, so a set's members always disagree on them.
@@ -191,8 +209,8 @@ own files, and the system's programs and libraries, which on Linux include all o
 **Where the proofs stop.** They start from the options that Stet's library has read, the folder's
 listing, the parser's answers and the inventory's bytes. So they wouldn't notice a parser that lost or
 misread an entry, or took a damaged dump for a whole one: "intact" and "read in full" mean only that the
-parser reported no fault. The folder is listed once, so a dump that's added later isn't seen. A run may
-still crash or run out of memory, and the proofs rely on the claims of Stet's libraries.
+parser reported no fault. A run may still
+crash or run out of memory, and the proofs rely on the claims of Stet's libraries.
 
 **Only tested:**
 
@@ -205,8 +223,9 @@ still crash or run out of memory, and the proofs rely on the claims of Stet's li
 - The text of a printed inventory, and that it's accepted when it's given back.
 - That a dump is noticed if it's cut short, has a bad line or a run of zeros, or if its size or
   modification time changes while it's being read. A dump has no checksum, so damage that leaves only
-  good lines isn't noticed, and one that's half overwritten can pass for whole. To replace a dump
-  safely, rename the new one over it.
+  good lines isn't noticed, and one that's half overwritten can pass for whole.
+- That a dump's version differs when it has changed, and only then. Each of the 200 small networks is
+  run again while its dumps are changed in random ways, and its whole report is worked out.
 - That the check on entries lets every valid one through, and that it and the sandbox do stop a faulty
   parser. test/faulty_parser.py puts one in a copy of the built program.
 - The order of sets, disagreements, their members, and the lines under a router that differs. That

@@ -6,7 +6,7 @@ import ./routers { Router }
 
 pub const dump_suffix = ".dump"
 
-fn warn(message: Str) { Log.line("ssm-audit: {system.unquoted_line(message)}") }
+pub fn warn(message: Str) { Log.line("ssm-audit: {system.unquoted_line(message)}") }
 
 pub fn warn_of_faults(file_name: Str, faults: [Fault]) {
   for fault in faults {
@@ -51,11 +51,21 @@ pub spec fn is_as_parsed(router: Router) -> Bool {
 }
 
 // Returns the router's name, if this is the name of a dump.
-fn router_name(file_name: Str) -> Str? {
+pub fn router_name(file_name: Str) -> Str? {
   claim (result is not none) == is_dump_name(file_name)
 
   name = try file_name.strip_suffix(dump_suffix)
   if name.is_empty() { none } else { name }
+}
+
+pub fn dump_names(file_names: [Text]) -> List<Text> {
+  file_names.filter(name => router_name(name) is not none)
+}
+
+// What stands in for a dump that wasn't read.
+pub fn unreadable(reason: Str) -> Dump {
+  fault = Fault { line: none, reason: "can't be read: {reason}" }
+  Dump { anycast_rps: [], entries: [], faults: [fault] }
 }
 
 fn read_router(folder: grants.Readable, file_name: Str, name: Str) -> Router {
@@ -70,11 +80,7 @@ fn read_router(folder: grants.Readable, file_name: Str, name: Str) -> Router {
   claim result.name == name
   claim if file_name == dump_name(result) { is_as_parsed(result) }
 
-  dump = Parser.parse(folder, file_name) catch e {
-    fault = Fault { line: none, reason: "can't be read: {e.reason}" }
-    Dump { anycast_rps: [], entries: [], faults: [fault] }
-  }
-
+  dump = Parser.parse(folder, file_name) catch e { unreadable(e.reason) }
   warn_of_faults(file_name, dump.faults)
   Router(name, dump)
 }
@@ -122,8 +128,7 @@ pub fn misnamed_dumps(file_names: [Text]) -> List<Text> {
     system.raw_name_bytes(result[at - 1]) <= system.raw_name_bytes(result[at])
   }
 
-  dump_names = file_names.filter(name => router_name(name) is not none)
-  dumps = Set.of(dump_names.map(name => copy name.bytes))
+  dumps = Set.of(dump_names(file_names).map(name => copy name.bytes))
   prove every name in file_names {
     if is_dump_name(name) { dumps.has(name.bytes) }
   }

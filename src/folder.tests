@@ -7,6 +7,10 @@ FakeParser is Parser {
   fn parse(self, _folder: grants.Readable, _file_name: Str) -> Dump fails Unreadable {
     Dump { anycast_rps: [], entries: [], faults: [] }
   }
+
+  fn versions(self, _folder: grants.Readable, file_names: [Text]) -> Map<Text, Text> {
+    Map.of(file_names, name => (name, ""))
+  }
 }
 
 with Parser = FakeParser {}, Log = FakeLog.new()

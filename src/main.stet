@@ -4,6 +4,7 @@ import grants
 import io
 import system
 import ./anycast
+import ./changes
 import ./differences
 import ./folder
 import ./inventories { Inventory }
@@ -244,8 +245,9 @@ fn main() -> u8 {
     }
   }
 
-  file_names = io.list_names(options.folder.path()) catch e { return give_up("{e}") }
-  routers = folder.read_routers(grants.readable(options.folder.path()), file_names)
+  folder_path = options.folder.path()
+  file_names = io.list_names(folder_path) catch e { return give_up("{e}") }
+  routers = changes.read_watching(folder_path, grants.readable(folder_path), file_names)
   if routers.is_empty() {
     return give_up("{options.folder} has no file named ROUTER.dump")
   }

@@ -15,24 +15,39 @@ def to_entry(route):
     return Entry(source, route.group, route.prefix_length, route.line)
 
 
+def path_of(folder, file_name):
+    return os.path.join(folder, file_name).translate(STRAY_BYTES).encode("utf-8", "surrogateescape")
+
+
 def version_of(file):
-    # The inode's own change time won't do, since a rename over the file moves it, and is harmless.
-    status = os.fstat(file.fileno())
-    return status.st_size, status.st_mtime_ns
+    # The inode's own change time won't do, since a new mode or hard link moves it, and is harmless.
+    status = os.stat(file)
+    return f"{status.st_dev} {status.st_ino} {status.st_size} {status.st_mtime_ns}"
+
+
+def versions(folder, file_names):
+    found = {}
+    for file_name in file_names:
+        try:
+            found[file_name] = version_of(path_of(folder, file_name))
+        except OSError as error:
+            # While this lasts, the dump can't be parsed either.
+            found[file_name] = error.strerror
+    return found
 
 
 def parse(folder, file_name):
-    path = os.path.join(folder, file_name).translate(STRAY_BYTES).encode("utf-8", "surrogateescape")
+    path = path_of(folder, file_name)
     try:
         # Opening a named pipe would wait forever.
         if not stat.S_ISREG(os.stat(path).st_mode):
             raise Unreadable("Not a regular file")
         with open(path, "rb") as file:
-            version = version_of(file)
+            opened = version_of(file.fileno())
             dump = route_dump.parse(file)
 
             # The start of one table and the rest of another can look like a whole dump.
-            if version_of(file) != version:
+            if version_of(file.fileno()) != opened:
                 raise Unreadable("It changed while it was being read")
     except OSError as error:
         raise Unreadable(error.strerror) from None

@@ -23,3 +23,5 @@ pub fn Router.new(name: Str, take dump: Dump) -> Router {
     is_intact: dump.faults.is_empty(),
   }
 }
+
+pub fn Router.mark_damaged(edit self) { @is_intact = false }
