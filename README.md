@@ -168,7 +168,7 @@ itself, so one that fails this check is a bug in the parser, and stops the run w
 no report. The parser runs in a sandbox that lets it write nothing, and read only the dump folder, its
 own files, and the system's programs and libraries, which on Linux include all of /usr.
 
-**Proved,** for whatever the folder's listing gives, the parser returns and the inventory holds:
+**Proved,** for whatever the folder's listings give, the parser returns and the inventory holds:
 
 - Every audited entry has a multicast group, a prefix length from 0 to 32, and a unicast or wildcard
   source.
@@ -176,6 +176,11 @@ own files, and the system's programs and libraries, which on Linux include all o
   accepted.
 - Each ROUTER.dump in the folder becomes one router, and nothing else does. The router has just the
   entries and anycast sets that the parser returned for that file, or none if it was unreadable.
+- Each dump's version is looked up before the first dump is read. After the last, the folder is listed
+  and the versions are looked up again. A dump that's gone or has another version is then damaged, one
+  that's new is unreadable, and the rest stay as they were read.
+- An audit exits with 0 or 1, or an inventory is printed, only if the second listing has no new dump, and
+  each dump had the same version both times.
 - The misnamed dumps are exactly those described under "Running it", in the order of their names' bytes.
 - An entry is flagged exactly when it's a wildcard whose group address is inside the range. Any other
   wildcard is listed as wider exactly when its prefix overlaps the range, and it then covers all of it.
@@ -207,10 +212,10 @@ own files, and the system's programs and libraries, which on Linux include all o
 - The Stet code changes no file, and runs no program but the parser.
 
 **Where the proofs stop.** They start from the options that Stet's library has read, the folder's
-listing, the parser's answers and the inventory's bytes. So they wouldn't notice a parser that lost or
+listings, the parser's answers and the inventory's bytes. So they wouldn't notice a parser that lost or
 misread an entry, or took a damaged dump for a whole one: "intact" and "read in full" mean only that the
-parser reported no fault. A run may still
-crash or run out of memory, and the proofs rely on the claims of Stet's libraries.
+parser reported no fault, and gave the dump the same version before and after. A run may still crash or
+run out of memory, and the proofs rely on the claims of Stet's libraries.
 
 **Only tested:**
 
@@ -224,12 +229,12 @@ crash or run out of memory, and the proofs rely on the claims of Stet's librarie
 - That a dump is noticed if it's cut short, has a bad line or a run of zeros, or if its size or
   modification time changes while it's being read. A dump has no checksum, so damage that leaves only
   good lines isn't noticed, and one that's half overwritten can pass for whole.
-- That a dump's version differs when it has changed, and only then. Each of the 200 small networks is
-  run again while its dumps are changed in random ways, and its whole report is worked out.
+- That a dump's version, which is its inode, size and modification time, differs when it has changed, and
+  only then. Each of the 200 small networks is run again while its dumps are changed in random ways.
 - That the check on entries lets every valid one through, and that it and the sandbox do stop a faulty
   parser. test/faulty_parser.py puts one in a copy of the built program.
-- The order of sets, disagreements, their members, and the lines under a router that differs. That
-  none of those is listed twice, nor any router that differs.
+- The order of routers, sets, disagreements, their members, and the lines under a router that differs.
+  That none of those is listed twice.
 - The default range, the messages on standard error, `--help`, and the exit code for a wrong command
   line, such as one with a second `--ignore`.
 

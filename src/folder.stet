@@ -1,5 +1,6 @@
 // Reads a folder of dumps, and tells the user about whatever can't be used.
 import grants
+import io
 import system
 import ./parser { Dump, Fault, Parser }
 import ./routers { Router }
@@ -59,6 +60,8 @@ pub fn router_name(file_name: Str) -> Str? {
 }
 
 pub fn dump_names(file_names: [Text]) -> List<Text> {
+  claim result == file_names.filter(is_dump_name)
+
   file_names.filter(name => router_name(name) is not none)
 }
 
@@ -78,6 +81,7 @@ fn read_router(folder: grants.Readable, file_name: Str, name: Str) -> Router {
 
   claim if result.is_intact { Parser.parse returned _ }
   claim result.name == name
+  claim io.printed() == ""
   claim if file_name == dump_name(result) { is_as_parsed(result) }
 
   dump = Parser.parse(folder, file_name) catch e { unreadable(e.reason) }

@@ -8,8 +8,8 @@ FakeParser is Parser {
     Dump { anycast_rps: [], entries: [], faults: [] }
   }
 
-  fn versions(self, _folder: grants.Readable, file_names: [Text]) -> Map<Text, Text> {
-    Map.of(file_names, name => (name, ""))
+  fn versions(self, _folder: grants.Readable, file_names: [Text]) -> List<Text> {
+    file_names.map(_ => "")
   }
 }
 

@@ -175,9 +175,22 @@ fn print_report(
 fn main() -> u8 {
   claim never uses files except [files.read]
   claim never uses programs
+  claim never uses Parser.parse except [folder.read_router]
 
   // A bad entry stops the run, so nothing is printed until the last dump has been parsed.
-  claim before Parser.parse(_, _) { io.printed() == "" }
+  claim before folder.read_router(_, _, _) { io.printed() == "" }
+
+  // The dumps are read once, by the names that the run began with.
+  claim before changes.read_watching(path, _, file_names) {
+    io.list_names.calls.size == 1 and io.list_names(path) returned file_names
+  }
+
+  // No audit passes for complete unless the dumps were the same before the reading and after it.
+  claim before folder.read_router(_, _, _) { changes.look_at returned _ }
+  claim after folder.read_router returned _ { io.list_names called and changes.look_at called }
+  claim cli.read failed _
+    or result == 2
+    or any changes.read_watching(_, _, file_names) returned _ { changes.stayed_still(file_names) }
 
   // Unless it can't start or its output is lost, it reports on the folder, range, ignored block
   // and inventory that were named.
@@ -189,7 +202,7 @@ fn main() -> u8 {
       if options.print_inventory and options.inventory is not none {
         result == 2 and io.printed() == ""
       } else {
-        any folder.read_routers(_, file_names) returned routers {
+        any changes.read_watching(_, _, file_names) returned routers {
           io.list_names(options.folder.path()) returned file_names
             and if routers.is_empty() {
               result == 2 and io.printed() == ""
@@ -204,7 +217,7 @@ fn main() -> u8 {
 
   // No audit passes for clean with a dump that's unread, is damaged or has an entry to flag.
   claim cli.read failed _ or result != 0 or any cli.read<Options>(_, _, _, _, _) returned options {
-    options.print_inventory or any io.list_names(path) returned file_names {
+    options.print_inventory or any changes.read_watching(path, _, file_names) returned _ {
       path == options.folder.path() and every name in file_names {
         if folder.is_dump_name(name) { was_found_clean(name, options.range) }
       }
@@ -213,7 +226,7 @@ fn main() -> u8 {
 
   // No audit passes for complete while the folder has a misnamed dump.
   claim cli.read failed _ or result == 2 or any cli.read<Options>(_, _, _, _, _) returned options {
-    any io.list_names(path) returned file_names {
+    any changes.read_watching(path, _, file_names) returned _ {
       path == options.folder.path()
         and every name in file_names { not folder.is_misnamed(name, file_names) }
     }
@@ -223,7 +236,7 @@ fn main() -> u8 {
   claim cli.read failed _ or result == 2 or any cli.read<Options>(_, _, _, _, _) returned options {
     if options.inventory is some(file) {
       any inventories.read(path) returned inventory {
-        path == file.path() and any folder.read_routers(_, file_names) returned routers {
+        path == file.path() and any changes.read_watching(_, _, file_names) returned routers {
           io.list_names(options.folder.path()) returned file_names
             and meets_inventory(routers, inventory, result)
         }
@@ -252,6 +265,7 @@ fn main() -> u8 {
     return give_up("{options.folder} has no file named ROUTER.dump")
   }
 
+  prove if (every router in routers { router.is_intact }) { changes.stayed_still(file_names) }
   misnamed = folder.misnamed_dumps(file_names)
   if options.print_inventory { return print_inventory(routers, misnamed) }
 
@@ -265,6 +279,12 @@ fn main() -> u8 {
   exit_code = print_report(routers, misnamed, options.range, options.ignore, inventory)
   prove if exit_code == 0 {
     every router in routers { was_found_clean(folder.dump_name(router), options.range) }
+  }
+
+  prove if exit_code == 0 {
+    every name in file_names {
+      if folder.is_dump_name(name) { was_found_clean(name, options.range) }
+    }
   }
 
   prove if exit_code != 2 and inventory is some(listed) {

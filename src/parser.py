@@ -25,15 +25,16 @@ def version_of(file):
     return f"{status.st_dev} {status.st_ino} {status.st_size} {status.st_mtime_ns}"
 
 
+def version_or_error(path):
+    try:
+        return version_of(path)
+    except OSError as error:
+        # While this lasts, the dump can't be parsed either.
+        return error.strerror
+
+
 def versions(folder, file_names):
-    found = {}
-    for file_name in file_names:
-        try:
-            found[file_name] = version_of(path_of(folder, file_name))
-        except OSError as error:
-            # While this lasts, the dump can't be parsed either.
-            found[file_name] = error.strerror
-    return found
+    return [version_or_error(path_of(folder, file_name)) for file_name in file_names]
 
 
 def parse(folder, file_name):

@@ -8,17 +8,14 @@ pub data Fault { line: Size?, reason: Text }
 pub data Dump { anycast_rps: List<u32>, entries: List<Entry>, faults: List<Fault> }
 pub data Unreadable { reason: Text }
 
-// Each dump's version, by its file's name. A version differs once the dump is replaced, or has
-// another size or modification time.
-pub type Versions = Map<Text, Text>
-
 pub port Parser {
   // The parser turns a bad line into a Fault, but its word isn't taken for that. An invalid entry
   // that it does return is a bug in the parser, and stops the run before anything is reported.
   parse(folder: grants.Readable, file_name: Str) reads folder -> Dump fails Unreadable
     guarded claim if succeeds { result.entries.all(entry => entry.is_valid()) }
 
-  // The parser is asked for these, since it follows some links that `io.stat` would refuse.
-  versions(folder: grants.Readable, file_names: [Text]) reads folder -> Versions
-    guarded claim Set.of(result.keys()) == Set.of(file_names)
+  // A dump's version differs once it's replaced, or has another size or modification time. The
+  // parser is asked for these, since it follows some links that `io.stat` would refuse.
+  versions(folder: grants.Readable, file_names: [Text]) reads folder -> List<Text>
+    guarded claim result.size == file_names.size
 }
