@@ -166,8 +166,49 @@ test "misnamed dumps are listed last, and the other dumps are audited as usual" 
     """
 }
 
+test "a hidden misnamed dump is warned of and listed like any other" {
+  name = each(".dump", ".b.dump.Xy12Ab", ".core-3.dump.swp")
+  expect run("testdata/dumps", ["core-2.dump", name]) == 2
+  expect Stdout.out == """
+    Routers with shared-tree state in 232.0.0.0/8: none
+    Anycast RP sets whose members disagree: none
+    Audited 1 router.
+    The audit is incomplete, since these files look like dumps but were skipped: {name}
+
+    """
+  expect Log.lines == ["ssm-audit: {name}: skipped, since it isn't named ROUTER.dump"]
+}
+
+test "hidden misnamed dumps are in order among the others" {
+  names = ["a.dump", "b.dump", "c.dump.gz", ".a.DUMP", "..a.dump.swp", ".A.dump.swp"]
+  expect run("testdata/hidden-misnamed", names) == 2
+  expect Stdout.out == """
+    Routers with shared-tree state in 232.0.0.0/8:
+      a
+        (*, 232.1.1.1/32) at line 1
+    Anycast RP sets whose members disagree: none
+    Audited 2 routers.
+    The audit is incomplete, since these dumps are damaged or unreadable: b
+    The audit is incomplete, since these files look like dumps but were skipped: ..a.dump.swp, .A.dump.swp, .a.DUMP, c.dump.gz
+
+    """
+  expect Log.lines.has("ssm-audit: .a.DUMP: skipped, since it isn't named ROUTER.dump")
+}
+
+test "a hidden dump is audited, and hidden spare copies are skipped in silence" {
+  copies = [".a.dump.swp", ".a.dump.Xy12Ab", ".h.dump.bak", "..h.dump.swp"]
+  expect run("testdata/hidden", ["a.dump", ".h.dump", ".DS_Store"] + copies) == 0
+  expect Stdout.out == """
+    Routers with shared-tree state in 232.0.0.0/8: none
+    Anycast RP sets whose members disagree: none
+    Audited 2 routers.
+
+    """
+  expect Log.lines.is_empty()
+}
+
 test "spare copies, hidden files, notes and subfolders leave the audit clean" {
-  copies = ["core-2.dump.bak", "core-2.dump~", ".core-3.dump.swp"]
+  copies = ["core-2.dump.bak", "core-2.dump~", ".core-2.dump.swp"]
   others = ["notes.txt", "dump.log", "london/core-4.dump"]
   expect run("testdata/dumps", ["core-2.dump"] + copies + others) == 0
   expect Stdout.out == """
@@ -326,6 +367,23 @@ test "a damaged dump is never said to lack a set, and a misnamed one isn't a dum
     """
 }
 
+test "an unfinished hidden copy is misnamed, and its listed router has no dump" {
+  names = ["a.dump", ".b.dump.Xy12Ab"]
+  expect run_with_inventory("testdata/hidden", names, "router a\nrouter b\nend\n") == 2
+  expect Stdout.out == """
+    Routers with shared-tree state in 232.0.0.0/8: none
+    Anycast RP sets whose members disagree: none
+    Routers that differ from the inventory:
+      b
+        has no dump
+    Audited 1 router.
+    The audit is incomplete, since these files look like dumps but were skipped: .b.dump.Xy12Ab
+    The audit is incomplete, since these routers have no dump: b
+
+    """
+  expect Log.lines.has("ssm-audit: .b.dump.Xy12Ab: skipped, since it isn't named ROUTER.dump")
+}
+
 test "an inventory that lists a router twice, or has no end, is refused" {
   twice = "router core-1\n\nrouter core-1 anycast-rp 10.255.0.1\nend\n"
   expect run_with_inventory("testdata/dumps", ["core-1.dump"], twice) == 2
@@ -377,10 +435,11 @@ test "no inventory is printed if a dump is damaged" {
 }
 
 test "no inventory is printed if a dump is misnamed" {
-  expect run("testdata/dumps", ["core-1.dump", "core-2.DUMP"], ["--print-inventory"]) == 2
+  name = each("core-2.DUMP", ".b.dump.Xy12Ab")
+  expect run("testdata/dumps", ["core-1.dump", name], ["--print-inventory"]) == 2
   expect Stdout.out == ""
   expect Log.lines.last()
-    == "ssm-audit: no inventory was printed, since these files look like dumps but were skipped: core-2.DUMP"
+    == "ssm-audit: no inventory was printed, since these files look like dumps but were skipped: {name}"
 }
 
 test "no inventory is printed for a folder with no dumps, or along with --inventory" {

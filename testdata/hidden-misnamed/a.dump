@@ -1,0 +1,2 @@
+(*, 232.1.1.1)
+end
