@@ -31,9 +31,9 @@ pub spec fn dump_name(router: Router) -> [u8] { router.name + ".dump" }
 
 // Whether the name looks like a dump's, but isn't one of the folder's dumps or a spare copy of one.
 pub spec fn is_misnamed(name: [u8], file_names: [Text]) -> Bool {
-  not name.starts_with(".")
-    and name.lower_ascii().contains(".dump")
-    and not any dump in file_names { is_dump_name(dump) and name.starts_with(dump) }
+  name.lower_ascii().contains(".dump") and not any dump in file_names {
+    is_dump_name(dump) and (name.starts_with(dump) or name.starts_with("." + dump))
+  }
 }
 
 // Whether the router holds just what the parser returned for its dump, or else nothing, because the

@@ -33,6 +33,7 @@ BAD_LINES = ["(*, 10.0.0.1)", "(*, 232.0.0.0/33)", "(232.0.0.0, 232.0.0.0)", "(*
 
 # A stray file's name is a stem and an ending. \udc80 is the byte 0x80, which comes before "ü".
 STRAY_STEMS = [*NAMES, "", "A", "Z\udc80", "a\nb"]
+STRAY_STEMS += [dots + stem for stem in STRAY_STEMS for dots in [".", ".."]]
 STRAY_ENDINGS = [".DUMP", ".dUmP.1", ".dump.gz", ".dump~", ".dumps", ".dum", "dump", ".txt"]
 
 # What may happen to a dump during an audit. Each of the last three changes alters just one thing.
@@ -74,8 +75,10 @@ def write_router(rng, folder, name):
 
 
 def write_strays(rng, folder):
-    count = rng.choice([0, 0, 1, 2, 12])
+    count = rng.choice([0, 0, 1, 2, 36])
     strays = {rng.choice(STRAY_STEMS) + rng.choice(STRAY_ENDINGS) for _ in range(count)}
+    if rng.random() < 0.05:
+        strays.add(".dump")
     for name in sorted(strays):
         if rng.random() < 0.2:
             (folder / name).mkdir()
@@ -84,16 +87,11 @@ def write_strays(rng, folder):
     return strays
 
 
-def misnamed_dumps(routers, strays):
-    dumps = tuple(f"{router.name}.dump" for router in routers)
-    for name in sorted(strays, key=os.fsencode):
-        if not name.startswith(".") and ".dump" in name.lower() and not name.startswith(dumps):
-            yield re.sub("[\n\udc80]", "\ufffd", name)
-
-
 def skipped_files(routers, strays):
-    warning_count = sum(not name.startswith(".") for name in strays)
-    return Skipped(list(misnamed_dumps(routers, strays)), warning_count)
+    copies = tuple(f"{dot}{router.name}.dump" for router in routers for dot in ["", "."])
+    misnamed = [name for name in strays if ".dump" in name.lower() and not name.startswith(copies)]
+    shown = [re.sub("[\n\udc80]", "\ufffd", name) for name in sorted(misnamed, key=os.fsencode)]
+    return Skipped(shown, sum(name in misnamed or not name.startswith(".") for name in strays))
 
 
 def is_flagged(entry, ssm_range):
