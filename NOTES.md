@@ -26,7 +26,8 @@ a flagged one still makes the exit code at least 1. Every other entry in the blo
 7. The audit changes no file, and the parser reads no folder of mine but the one that I name.
 8. Every ROUTER.dump in the folder is audited, and every finding reaches the report. A disagreement
    names all of the members that know the source, and all that lack it.
-9. An audit never exits with 0 or 1 while the folder has a misnamed dump.
+9. An audit never exits with 0 or 1 while the folder has a misnamed dump, hidden or not. That's
+   judged by the names that the run began with.
 10. Every wildcard entry whose prefix shares an address with the range is in the report exactly once,
     as flagged or as wider, whatever `--ignore` names. No other entry is listed as either.
 11. With an inventory, an audit exits with 0 or 1 only if every listed router's dump was read in full,
@@ -56,8 +57,8 @@ a flagged one still makes the exit code at least 1. Every other entry in the blo
 - ROUTER is any name that isn't empty, so edge-1.lon.dump is a dump. A hidden ROUTER.dump is one too, so
   the ._core-1.dump that a Mac may leave makes the audit incomplete until it's removed.
 - The report shows a control character in a name, or a byte that isn't UTF-8, as U+FFFD.
-- A name in the folder that isn't ROUTER.dump is skipped, with a warning unless it's hidden.
-  Subfolders aren't searched, and a folder with no dumps is an error, and gets no report.
+- A name in the folder that isn't ROUTER.dump is skipped, with a warning if it's misnamed or isn't
+  hidden. Subfolders aren't searched, and a folder with no dumps is an error, and gets no report.
 - Only its name makes something a misnamed dump, so a subfolder named old.dumps is one. Misnamed dumps
   are listed in the order of their names' bytes, and shown as routers' names are.
 - A dump that isn't a regular file, or is a link to somewhere that the parser may not read, is

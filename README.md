@@ -45,12 +45,12 @@ code.
 
 Only files named ROUTER.dump count as dumps. Any other name is skipped, and is a *misnamed dump* if:
 
-- it doesn't begin with ".", and
 - it has ".dump" in it, in any mix of capital and small letters, and
-- it doesn't begin with the exact file name of a dump in the folder.
+- it doesn't begin with the exact file name of a dump in the folder, or with one "." and then such a name.
 
-So core-2.DUMP and core-3.dump.gz are misnamed, but core-2.dump.bak beside core-2.dump is only a spare
-copy. A misnamed dump isn't read. It makes the audit incomplete, and is named at the report's end.
+So core-2.DUMP, core-3.dump.gz and a file named just .dump are misnamed, but core-2.dump.bak and
+.core-2.dump.swp beside core-2.dump are only spare copies. A misnamed dump isn't read, hidden or not. It
+gets a warning, makes the audit incomplete, and is named at the report's end.
 
 Other skipped names, such as notes.txt or a subfolder named london, don't change the exit code. So
 unless it has an inventory, an audit can still exit with 0 without a router whose dump is core-4.txt or

@@ -101,11 +101,12 @@ pub fn read_routers(folder: grants.Readable, file_names: [Text]) -> List<Router>
 
   claim every router in result { is_as_parsed(router) }
 
+  misnamed = Set.of(misnamed_dumps(file_names))
   var routers = List<Router>()
   for file_name in file_names {
     if router_name(file_name) is some(name) {
       routers.push(read_router(folder, file_name, name))
-    } else if not file_name.starts_with(".") {
+    } else if misnamed.has(file_name) or not file_name.starts_with(".") {
       warn("{file_name}: skipped, since it isn't named ROUTER{dump_suffix}")
     }
   }
@@ -122,6 +123,13 @@ fn starts_with_any(name: [u8], prefixes: Set<List<u8>>) -> Bool {
   }
 
   false
+}
+
+// Whether the name begins with one of these, or with "." and then one, as an editor's copy does.
+fn is_dump_or_copy(name: [u8], dumps: Set<List<u8>>) -> Bool {
+  claim result == any dump in dumps { name.starts_with(dump) or name.starts_with("." + dump) }
+
+  starts_with_any(name, dumps) or (name.starts_with(".") and starts_with_any(name[1..], dumps))
 }
 
 // Returns the misnamed dumps, in the order of their bytes.
@@ -142,14 +150,13 @@ pub fn misnamed_dumps(file_names: [Text]) -> List<Text> {
   }
 
   prove every name in file_names {
-    starts_with_any(name, dumps)
-      == any dump in file_names { is_dump_name(dump) and name.starts_with(dump) }
+    is_dump_or_copy(name, dumps) == any dump in file_names {
+      is_dump_name(dump) and (name.starts_with(dump) or name.starts_with("." + dump))
+    }
   }
 
   misnamed = file_names.filter(name => {
-    not name.starts_with(".")
-      and name.bytes.lower_ascii().contains(dump_suffix)
-      and not starts_with_any(name, dumps)
+    name.bytes.lower_ascii().contains(dump_suffix) and not is_dump_or_copy(name, dumps)
   })
 
   prove misnamed == file_names.filter(name => is_misnamed(name, file_names))

@@ -26,21 +26,34 @@ test "a router's name may have anything in it" {
   expect Log.lines.is_empty()
 }
 
-test "any other file is skipped, with a warning unless it's hidden" {
-  expect router_names([".a.dump.swp", ".dump", "a.DUMP", "a.dump.old", "b.dump", "dump"]) == ["b"]
+test "any other file is skipped, with a warning if it's misnamed or isn't hidden" {
+  hidden: List<Text> = [".DS_Store", ".a.dump.swp", ".b.dump.swp", ".dump"]
+  expect router_names(hidden + ["a.DUMP", "a.dump.old", "b.dump", "dump"]) == ["b"]
   expect Log.lines == [
+    "ssm-audit: .a.dump.swp: skipped, since it isn't named ROUTER.dump",
+    "ssm-audit: .dump: skipped, since it isn't named ROUTER.dump",
     "ssm-audit: a.DUMP: skipped, since it isn't named ROUTER.dump",
     "ssm-audit: a.dump.old: skipped, since it isn't named ROUTER.dump",
     "ssm-audit: dump: skipped, since it isn't named ROUTER.dump",
   ]
 }
 
-test "a name is misnamed unless it's hidden, lacks .dump, or begins with a dump's name" {
+test "a name is misnamed unless it lacks .dump, or begins with a dump's name" {
   dumps: List<Text> = ["a.dump", "b.dump.dump"]
   misnamed: Text = each("a.DUMP", "A.dump.1", "ab.dump~", "b.dump.gz", "c.dUmP", "c.dumpster")
   expect misnamed_dumps(dumps + [misnamed]) == [misnamed]
 
-  other: Text = each("a.dump~", "a.dump.DUMP", "b.dump.dump.1", ".c.DUMP", ".dump", "c.dum", "dump")
+  other: Text = each("a.dump~", "a.dump.DUMP", "b.dump.dump.1", "c.dum", "dump")
+  expect misnamed_dumps(dumps + [other]).is_empty()
+}
+
+test "a hidden name is misnamed too, unless it's a dump's name with at most one dot before it" {
+  dumps: List<Text> = ["a.dump", ".h.dump"]
+  misnamed: Text = each(".c.DUMP", ".dump", ".dump~", ".A.dump.1", "..a.dump.1", "...h.dump.1")
+  expect misnamed_dumps(dumps + [misnamed]) == [misnamed]
+  expect misnamed_dumps(dumps + ["h.dump.1", "_a.dump.1"]) == ["_a.dump.1", "h.dump.1"]
+
+  other: Text = each(".a.dump.1", ".h.dump.1", "..h.dump.1", ".dum", ".")
   expect misnamed_dumps(dumps + [other]).is_empty()
 }
 

@@ -77,6 +77,7 @@ def write_router(rng, folder, name):
 def write_strays(rng, folder):
     count = rng.choice([0, 0, 1, 2, 36])
     strays = {rng.choice(STRAY_STEMS) + rng.choice(STRAY_ENDINGS) for _ in range(count)}
+    strays.discard("..dump")  # This isn't a stray, but the dump of a router named ".".
     if rng.random() < 0.05:
         strays.add(".dump")
     for name in sorted(strays):
