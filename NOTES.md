@@ -6,12 +6,6 @@ dump is damaged "if it was read". But such a reading can splice two lines into a
 never had, and so make up a finding (rules 3 and 4). So it counts as not read, and none of its entries
 is used. Either way it's named, and the exit code is 2.
 
-Should `--ignore` be able to hide a flagged or wider shared tree? Its ticket leaves out every entry in
-the block, "whatever its source or prefix length", but lifts only rule 5. SPEC.md says that a wildcard
-inside the range is always flagged (rule 2), and rule 10 keeps the wider ones in the report too. Until
-the owner lifts those two, they win: such an entry is listed as usual and isn't counted as ignored, and
-a flagged one still makes the exit code at least 1. Every other entry in the block is left out.
-
 ## Rules that must always hold
 1. Every entry that is accepted from the parser has a multicast group, a prefix length of at most 32,
    and a source that is a unicast address or the wildcard.
@@ -48,8 +42,7 @@ a flagged one still makes the exit code at least 1. Every other entry in the blo
   entries. With none, their section is left out, heading and all.
 - A set's members are the routers whose dumps name its address, even with an inventory. Without one,
   a router that has no dump isn't missed.
-- Members are compared on every group that isn't ignored, inside the range too, and by the group's
-  address alone. So 239.1.1.0/24 and 239.1.1.0/32 are one group.
+- Members are compared on every group that isn't ignored, inside the range too.
 - A member with no entry for a group knows no sources for it, so it disagrees with one that knows any.
 - The order of entries, repeated entries and wildcards never make members disagree.
 - Nothing after a dump's `end` is used, and anything there but a comment makes the dump damaged.

@@ -160,6 +160,16 @@ folder has now, so check them before you rely on it. That isn't an audit, and ex
 findings would be. It's refused if the audit would be incomplete or couldn't start, if an inventory
 can't hold some router's name, or together with `--inventory`.
 
+## Limits
+
+- A folder under /dev/shm can't be audited, even through a link, and the run exits with 2.
+- A low limit on file size stops every audit. After `ulimit -f 100`, it exits with 101, and wrongly
+  blames too many open files.
+- Nothing shows whose a dump is, or how old. A copy of core-1.dump passes as core-2, even with an
+  inventory.
+- Members are compared by a group's address alone. So 239.1.1.0/24 agrees with 239.1.1.0/32, but not with
+  239.1.1.7/24.
+
 ## What's proved, checked and tested
 
 **Checked on every run.** Each entry is checked as it arrives from the parser, for a multicast group,

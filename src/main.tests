@@ -525,6 +525,22 @@ test "a flagged or wider entry in the ignored block is still listed, and isn't c
     """
 }
 
+test "ignoring every group hides no flagged or wider entry, but does count a source in the range" {
+  expect run("testdata/all-ignored", ["a.dump"], ["--ignore", "224.0.0.0/4"]) == 1
+  expect Stdout.out == """
+    Routers with shared-tree state in 232.0.0.0/8:
+      a
+        (*, 232.1.1.1/32) at line 1
+    Routers with a wider shared tree that covers 232.0.0.0/8:
+      a
+        (*, 224.0.0.0/4) at line 2
+    Anycast RP sets whose members disagree: none
+    Audited 1 router.
+    Ignored 2 entries in 224.0.0.0/4.
+
+    """
+}
+
 test "a bad line in the ignored block still damages its dump, whose good entries are counted" {
   Fs.files["net.txt"] = copy """
     router core-1 anycast-rp 10.255.0.1
