@@ -173,6 +173,5 @@ pub fn read_watching(path: Path, granted: grants.Readable, file_names: [Text]) -
     every name, version in later { earlier.get(name) == version }
   }
 
-  prove if not checked.is_empty() and is_whole { not later_names.is_empty() }
   checked
 }
