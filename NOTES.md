@@ -57,8 +57,8 @@ is used. Either way it's named, and the exit code is 2.
 - A dump that isn't a regular file, or is a link to somewhere that the parser may not read, is
   unreadable, and makes the audit incomplete.
 - So is a dump whose size or modification time changes during its own reading.
-- A dump that's added during the audit is counted and ordered like any other, and an inventory's router
-  isn't said to have no dump if it has that one. Nor is it if its dump is removed during the audit.
+- A dump that's added during the audit is counted and ordered like any other. A listed router is never
+  said to have no dump if its dump was added or removed during the audit.
 - A dump that's a link has changed if the file that it leads to has. A new mode, owner or hard link
   isn't a change.
 - If the folder can't be listed again after the reading, every dump counts as changed.

@@ -189,8 +189,8 @@ own files, and the system's programs and libraries, which on Linux include all o
 - Each dump's version is looked up before the first dump is read. After the last, the folder is listed
   and the versions are looked up again. A dump that's gone or has another version is then damaged, one
   that's new is unreadable, and the rest stay as they were read.
-- An audit exits with 0 or 1, or an inventory is printed, only if the second listing has no new dump, and
-  each dump had the same version both times.
+- An audit exits with 0 or 1, and `--print-inventory` with 0, only if the second listing has just the dumps
+  of the first, and each had the same version both times.
 - The misnamed dumps are exactly those described under "Running it", in the order of their names' bytes.
 - An entry is flagged exactly when it's a wildcard whose group address is inside the range. Any other
   wildcard is listed as wider exactly when its prefix overlaps the range, and it then covers all of it.
