@@ -56,7 +56,6 @@ is used. Either way it's named, and the exit code is 2.
   are listed in the order of their names' bytes, and shown as routers' names are.
 - A dump that isn't a regular file, or is a link to somewhere that the parser may not read, is
   unreadable, and makes the audit incomplete.
-- So is a dump whose size or modification time changes during its own reading.
 - A dump that's added during the audit is counted and ordered like any other. A listed router is never
   said to have no dump if its dump was added or removed during the audit.
 - A dump that's a link has changed if the file that it leads to has. A new mode, owner or hard link

@@ -65,7 +65,8 @@ new dump over the old one.
 
 A changed dump counts as damaged if it was read, and as unreadable if not. So it's named on standard
 error and at the report's end, its router is never said to be missing a source, `--print-inventory` is
-refused, and the exit code is 2. Other files are judged by the names that the run began with.
+refused, and the exit code is 2. One that's written to during its own reading counts as not read, since
+even a single line may be a splice of two. Other files are judged by the names that the run began with.
 
 The folder is looked at just before the reading and just after, so these can go unseen:
 
