@@ -1,4 +1,4 @@
-import ./parser { Dump, Fault }
+import ./routers { sample_router }
 import ./routes { Entry, Source }
 
 const rp: u32 = 0x0aff_0001
@@ -11,32 +11,25 @@ fn route(source: Source, to: u32 = group, prefix_length: Int = 32) -> Entry {
   Entry { source, group: to, prefix_length, line: 1 }
 }
 
-fn router(name: Str, anycast_rps: [u32], entries: [Entry], is_damaged: Bool = false) -> Router {
-  require entries.all(entry => entry.is_valid())
-
-  faults: List<Fault> = if is_damaged { [Fault { line: none, reason: "cut short" }] } else { [] }
-  Router(name, Dump { anycast_rps, entries, faults })
-}
-
 fn only_a_knows(source: u32) -> List<AnycastSet> {
   found = Disagreement { flow: Flow { group, source }, known_to: ["a"], missing_from: ["b"] }
   [AnycastSet { address: rp, disagreements: [found] }]
 }
 
 test "a source that one member lacks is reported" {
-  a = router("a", [rp], [route(:host(host_a)), route(:host(host_b))])
-  expect disagreeing_sets([a, router("b", [rp], [route(:host(host_a))])], none)
+  a = sample_router("a", [rp], [route(:host(host_a)), route(:host(host_b))])
+  expect disagreeing_sets([a, sample_router("b", [rp], [route(:host(host_a))])], none)
     == only_a_knows(host_b)
 }
 
 test "a member with no entry for a group lacks its sources" {
-  a = router("a", [rp], [route(:host(host_a))])
-  expect disagreeing_sets([a, router("b", [rp], [])], none) == only_a_knows(host_a)
+  a = sample_router("a", [rp], [route(:host(host_a))])
+  expect disagreeing_sets([a, sample_router("b", [rp], [])], none) == only_a_knows(host_a)
 }
 
 test "order, repeats, wildcards and prefix lengths aren't disagreements" {
-  a = router("a", [rp, rp], [route(:host(host_a)), route(:host(host_b)), route(:wildcard)])
-  b = router(
+  a = sample_router("a", [rp, rp], [route(:host(host_a)), route(:host(host_b)), route(:wildcard)])
+  b = sample_router(
     "b",
     [rp],
     [route(:host(host_b)), route(:host(host_a), group, 24), route(:host(host_b))],
@@ -45,20 +38,21 @@ test "order, repeats, wildcards and prefix lengths aren't disagreements" {
 }
 
 test "routers that don't share a set aren't compared" {
-  a = router("a", [rp], [route(:host(host_a))])
-  expect disagreeing_sets([a, router("b", [other_rp], []), router("c", [], [])], none).is_empty()
+  a = sample_router("a", [rp], [route(:host(host_a))])
+  expect disagreeing_sets([a, sample_router("b", [other_rp], []), sample_router("c", [], [])], none)
+    .is_empty()
 }
 
 test "a damaged dump shows what its router knows, but not what it lacks" {
-  a = router("a", [rp], [route(:host(host_a))], is_damaged: true)
-  expect disagreeing_sets([a, router("b", [rp], [route(:host(host_b))])], none)
+  a = sample_router("a", [rp], [route(:host(host_a))], is_damaged: true)
+  expect disagreeing_sets([a, sample_router("b", [rp], [route(:host(host_b))])], none)
     == only_a_knows(host_a)
 }
 
 fn block(text: Str) -> Range { Range.read(text) else panic("it's a multicast network") }
 
 test "a set isn't listed if it disagrees only on ignored groups" {
-  routers = [router("a", [rp], [route(:host(host_a))]), router("b", [rp], [])]
+  routers = [sample_router("a", [rp], [route(:host(host_a))]), sample_router("b", [rp], [])]
   expect disagreeing_sets(routers, block(each("239.1.1.1/32", "224.0.0.0/4"))).is_empty()
   expect disagreeing_sets(routers, block(each("239.1.1.0/32", "239.1.1.2/31")))
     == only_a_knows(host_a)
@@ -73,7 +67,7 @@ fn sketched_router(index: Int, sketch: Sketch) -> Router {
     route(if from is some(host) { :host(host_a + u32(host)) } else { :wildcard }, group + u32(to))
   })
 
-  router("r{index}", sketch.sets.map(set => rp + u32(set)), entries, sketch.is_damaged)
+  sample_router("r{index}", sketch.sets.map(set => rp + u32(set)), entries, sketch.is_damaged)
 }
 
 // Tries every set, group and source against every router.

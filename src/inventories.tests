@@ -1,5 +1,5 @@
 import ./differences
-import ./parser { Dump }
+import ./routers { sample_router }
 
 const sample = """
   ! London
@@ -107,8 +107,8 @@ test "a written inventory reads back just if it can hold the name, and then show
   sets: List<Unicast>,
   is_first: Bool,
 ) {
-  drawn = Router(name, Dump { anycast_rps: sets.map(set => u32(set)), entries: [], faults: [] })
-  other = Router("{name}-2", Dump { anycast_rps: [0x0aff_0001], entries: [], faults: [] })
+  drawn = sample_router(name, sets.map(set => u32(set)))
+  other = sample_router("{name}-2", [0x0aff_0001])
   all: List<Router> = if is_first { [drawn, other] } else { [other, drawn] }
   read_back = parse(of(all).text()) catch _ {
     expect not can_hold_name(name)

@@ -1,10 +1,10 @@
-import ./parser { Dump }
+import ./routers { sample_router }
 
 test "a flagged entry is listed whatever its prefix length, and each time that it's repeated" {
   prefix_length = each(0..=32)
   entry = Entry { source: :wildcard, group: 0xe800_ff01, prefix_length, line: 9 }
   entries: List<Entry> = [entry, Entry { ..entry, line: 1000 }]
-  router = Router("edge-1", Dump { anycast_rps: [], entries, faults: [] })
+  router = sample_router("edge-1", [], entries)
   expect shared_tree_lines([router], shared_trees.standard_range, :flagged) == [
     "  edge-1",
     "    (*, 232.0.255.1/{prefix_length}) at line 9",
@@ -19,7 +19,7 @@ test listed {
 
 test "a large count of ignored entries has commas" {
   entry = Entry { source: :wildcard, group: 0xefff_0001, prefix_length: 32, line: 1 }
-  router = Router("edge-1", Dump { anycast_rps: [], entries: List.filled(602, entry), faults: [] })
+  router = sample_router("edge-1", [], List.filled(602, entry))
   expect ignored_line([router, router], shared_trees.standard_range, Range.read("239.255.0.0/16"))
     == "Ignored 1,204 entries in 239.255.0.0/16.\n"
 }
