@@ -12,7 +12,7 @@ Reads a folder of IPv4 multicast route-table dumps, one for each router, and lis
 `stet build` writes tmp/main, and tmp/main.foreign, which has to stay beside it. Building needs
 Python 3.11 or later and a C compiler.
 
-    $ tmp/main testdata/dumps
+    $ tmp/main testdata/example
     Routers with shared-tree state in 232.0.0.0/8:
       edge-1
         (*, 232.1.1.1/32) at line 1
@@ -23,7 +23,7 @@ Python 3.11 or later and a C compiler.
     Audited 3 routers.
 
 The range is 232.0.0.0/8 unless you choose another, as in
-`tmp/main --range 239.0.0.0/8 testdata/dumps`.
+`tmp/main --range 239.0.0.0/8 testdata/example`.
 
 A wildcard entry is *flagged* if its group address is inside the range, however short its prefix. It's
 *wider* if its group address is outside, but its prefix takes in the range, as `(*, 232.0.0.0/8)` does
@@ -81,7 +81,7 @@ Some groups are meant to stay within a site, so a set's members always disagree 
 `--ignore NETWORK` leaves out each entry whose group address is inside that block, whatever its source
 or prefix length, unless it's flagged or wider:
 
-    $ tmp/main --ignore 239.255.0.0/16 testdata/site-local
+    $ tmp/main --ignore 239.255.0.0/16 testdata/ignore/site-local
     Routers with shared-tree state in 232.0.0.0/8: none
     Anycast RP sets whose members disagree: none
     Audited 3 routers.

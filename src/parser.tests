@@ -2,7 +2,7 @@
 import grants
 
 test "a dump's entries and rendezvous points arrive" {
-  expect Parser.parse(grants.readable("testdata/dumps"), "core-1.dump") == Dump {
+  expect Parser.parse(grants.readable("testdata/example"), "core-1.dump") == Dump {
     anycast_rps: [0x0aff_0001],
     entries: [
       Entry { source: :wildcard, group: 0xef01_0101, prefix_length: 32, line: 3 },
@@ -14,7 +14,7 @@ test "a dump's entries and rendezvous points arrive" {
 }
 
 test "a bad group, prefix length or source is a fault, and the good entry still arrives" {
-  dump = Parser.parse(grants.readable("testdata/damaged"), "edge-2.dump")
+  dump = Parser.parse(grants.readable("testdata/dump_format/bad-lines"), "edge-2.dump")
   expect dump.entries
     == [Entry { source: :wildcard, group: 0xe802_0202, prefix_length: 32, line: 4 }]
   expect dump.faults == [
@@ -27,7 +27,7 @@ test "a bad group, prefix length or source is a fault, and the good entry still 
 }
 
 test "a file that's missing, or is a folder, is unreadable" {
-  folder = grants.readable("testdata/dumps")
+  folder = grants.readable("testdata/example")
   expect Parser.parse(folder, "none.dump") fails Unreadable { reason: "No such file or directory" }
   expect Parser.parse(folder, ".") fails Unreadable { reason: "Not a regular file" }
 }
