@@ -79,3 +79,22 @@ test "no inventory is printed if it can't hold a router's name" {
     "ssm-audit: no inventory was printed, since it can't hold these names: {system.unquoted_line(name)}",
   ]
 }
+
+test "only the names that an inventory can't hold are blamed" {
+  names = ["core-1.dump", "edge 1.dump"]
+  expect run("testdata/print_inventory/space-in-name", names, ["--print-inventory"]) == 2
+  expect Stdout.out == ""
+  expect Log.lines
+    == ["ssm-audit: no inventory was printed, since it can't hold these names: edge 1"]
+}
+
+test "a damaged dump is blamed before a misnamed one" {
+  names = ["core-1.dump", "core-2.dump", "core-0.DUMP"]
+  expect run("testdata/print_inventory/no-end-line", names, ["--print-inventory"]) == 2
+  expect Stdout.out == ""
+  expect Log.lines == [
+    "ssm-audit: core-0.DUMP: skipped, since it isn't named ROUTER.dump",
+    "ssm-audit: core-2.dump: there's no end line, so the dump may have been cut short",
+    "ssm-audit: no inventory was printed, since these dumps are damaged or unreadable: core-2",
+  ]
+}

@@ -40,6 +40,13 @@ test "a range that isn't multicast, or a second one, is refused" {
   expect Stdout.out == ""
 }
 
+test "a range with no prefix length is refused" {
+  expect run("testdata/example", ["edge-1.dump"], ["--range", "232.0.0.0"]) == 2
+  expect Stdout.out == ""
+  expect Log.lines
+    == ["ssm-audit: --range must be a multicast network, such as 232.0.0.0/8 (see --help)"]
+}
+
 test "a wider shared tree is listed, and leaves the audit clean" {
   expect run("testdata/shared_trees/only-wider", ["edge-1.dump"], ["--range", "232.1.0.0/16"]) == 0
   expect Stdout.out == """
@@ -89,6 +96,20 @@ test "a damaged dump's wider entries are listed, each time that they're repeated
         (192.0.2.9, 239.1.1.1) known to a; missing from b
     Audited 2 routers.
     The audit is incomplete, since these dumps are damaged or unreadable: a
+
+    """
+}
+
+test "a wildcard is flagged up to the range's edges, however it's spaced or repeated" {
+  expect run("testdata/shared_trees/range-edges", ["edge-1.lon.dump"]) == 1
+  expect Stdout.out == """
+    Routers with shared-tree state in 232.0.0.0/8:
+      edge-1.lon
+        (*, 232.255.255.255/32) at line 3
+        (*, 232.0.0.0/24) at line 6
+        (*, 232.255.255.255/32) at line 8
+    Anycast RP sets whose members disagree: none
+    Audited 1 router.
 
     """
 }

@@ -1,0 +1,2 @@
+! saved by hand(*, 232.3.3.3)
+end
