@@ -1,6 +1,7 @@
 // Finds the anycast rendezvous-point sets whose members know different sources for a group.
+import ./blocks { Block }
+import ./ignoring { is_ignored }
 import ./routers { Router }
-import ./shared_trees { Range }
 
 // A source that sends to a group.
 pub data Flow { group: u32, source: u32 }
@@ -30,10 +31,6 @@ pub spec fn lacks(router: Router, flow: Flow) -> Bool {
 pub spec fn is_disputed(routers: [Router], address: u32, flow: Flow) -> Bool {
   (any router in routers { router.anycast_rps.has(address) and knows(router, flow) })
     and (any router in routers { router.anycast_rps.has(address) and lacks(router, flow) })
-}
-
-pub spec fn is_ignored(ignored: Range?, flow: Flow) -> Bool {
-  ignored is some(block) and shared_trees.is_inside(block, flow.group)
 }
 
 // Whether it's disputed, and each router that it names is a member, and is on the right side.
@@ -180,24 +177,24 @@ fn sorted_addresses(routers: [Router]) -> List<u32> {
   addresses.keys().sorted()
 }
 
-fn disagreements_in(routers: [Router], address: u32, ignored: Range?) -> List<Disagreement> {
+fn disagreements_in(routers: [Router], address: u32, ignored: Block?) -> List<Disagreement> {
   claim every found in result { is_true_of(routers, address, found) }
   claim every found in result { names_everyone(routers, address, found) }
-  claim every found in result { not is_ignored(ignored, found.flow) }
+  claim every found in result { not is_ignored(ignored, found.flow.group) }
   claim every flow: Flow {
-    if is_disputed(routers, address, flow) and not is_ignored(ignored, flow) {
+    if is_disputed(routers, address, flow) and not is_ignored(ignored, flow.group) {
       any found in result { found.flow == flow }
     }
   }
 
   members = members_of(routers, address)
   sorted_flows(members).filter_map(flow => {
-    if ignored is some(block) and block.contains(flow.group) { return none }
+    if ignoring.leaves_out_group(ignored, flow.group) { return none }
     disagreement_on(members, flow)
   })
 }
 
-spec fn found_in(routers: [Router], addresses: [u32], ignored: Range?) -> [(u32, Disagreement)] {
+spec fn found_in(routers: [Router], addresses: [u32], ignored: Block?) -> [(u32, Disagreement)] {
   addresses.flat_map(
     address => disagreements_in(routers, address, ignored).map(found => (address, found))
   )
@@ -205,7 +202,7 @@ spec fn found_in(routers: [Router], addresses: [u32], ignored: Range?) -> [(u32,
 
 // Returns the sets in the order of their addresses, and each one's disagreements by group and
 // source. Members aren't compared on the groups in the `ignored` block.
-pub fn disagreeing_sets(routers: [Router], ignored: Range?) -> List<AnycastSet> {
+pub fn disagreeing_sets(routers: [Router], ignored: Block?) -> List<AnycastSet> {
   claim every set in result {
     not set.disagreements.is_empty()
       and every found in set.disagreements { is_true_of(routers, set.address, found) }
@@ -216,12 +213,12 @@ pub fn disagreeing_sets(routers: [Router], ignored: Range?) -> List<AnycastSet> 
   }
 
   claim every set in result {
-    every found in set.disagreements { not is_ignored(ignored, found.flow) }
+    every found in set.disagreements { not is_ignored(ignored, found.flow.group) }
   }
 
   claim every address: u32 {
     every flow: Flow {
-      if is_disputed(routers, address, flow) and not is_ignored(ignored, flow) {
+      if is_disputed(routers, address, flow) and not is_ignored(ignored, flow.group) {
         reports(result, address, flow)
       }
     }
@@ -234,7 +231,7 @@ pub fn disagreeing_sets(routers: [Router], ignored: Range?) -> List<AnycastSet> 
   for at, address in addresses {
     invariant every done in addresses[..at] {
       every flow: Flow {
-        if is_disputed(routers, done, flow) and not is_ignored(ignored, flow) {
+        if is_disputed(routers, done, flow) and not is_ignored(ignored, flow.group) {
           reports(sets, done, flow)
         }
       }
@@ -252,41 +249,43 @@ pub spec fn flattened(sets: [AnycastSet]) -> [(u32, Disagreement)] {
   sets.flat_map(set => set.disagreements.map(found => (set.address, found)))
 }
 
-proof fn skipping_is_filtering(members: [Member], flows: [Flow], block: Range) {
-  claim flows.filter_map(flow => if is_ignored(block, flow) {
+proof fn skipping_is_filtering(members: [Member], flows: [Flow], ignored: Block) {
+  claim flows.filter_map(flow => if is_ignored(ignored, flow.group) {
     none
   } else {
     disagreement_on(members, flow)
   })
     == flows
       .filter_map(flow => disagreement_on(members, flow))
-      .filter(found => not is_ignored(block, found.flow))
+      .filter(found => not is_ignored(ignored, found.flow.group))
 
   if not flows.is_empty() {
-    skipping_is_filtering(members, flows[..flows.size - 1], block)
+    skipping_is_filtering(members, flows[..flows.size - 1], ignored)
   }
 }
 
-proof fn sets_keep_the_rest(routers: [Router], addresses: [u32], block: Range) {
-  claim found_in(routers, addresses, block)
-    == found_in(routers, addresses, none).filter(((_, found)) => not is_ignored(block, found.flow))
+proof fn sets_keep_the_rest(routers: [Router], addresses: [u32], ignored: Block) {
+  claim found_in(routers, addresses, ignored) == found_in(routers, addresses, none)
+    .filter(((_, found)) => not is_ignored(ignored, found.flow.group))
 
   address = addresses.last() else return
-  sets_keep_the_rest(routers, addresses[..addresses.size - 1], block)
+  sets_keep_the_rest(routers, addresses[..addresses.size - 1], ignored)
   members = members_of(routers, address)
-  skipping_is_filtering(members, sorted_flows(members), block)
-  prove disagreements_in(routers, address, block)
-    == disagreements_in(routers, address, none).filter(found => not is_ignored(block, found.flow))
+  skipping_is_filtering(members, sorted_flows(members), ignored)
+  prove disagreements_in(routers, address, ignored)
+    == disagreements_in(routers, address, none)
+      .filter(found => not is_ignored(ignored, found.flow.group))
   spec all = disagreements_in(routers, address, none).map(found => (address, found))
-  spec rest = disagreements_in(routers, address, block).map(found => (address, found))
-  prove rest == all.filter(((_, found)) => not is_ignored(block, found.flow))
+  spec rest = disagreements_in(routers, address, ignored).map(found => (address, found))
+  prove rest == all.filter(((_, found)) => not is_ignored(ignored, found.flow.group))
 }
 
-// Outside the block, the same disagreements are found, with the same members, in the same order.
-pub proof fn ignoring_keeps_the_rest(routers: [Router], block: Range) {
-  claim flattened(disagreeing_sets(routers, block))
+// Outside the ignored block, the same disagreements are found, with the same members, in the same
+// order.
+pub proof fn ignoring_keeps_the_rest(routers: [Router], ignored: Block) {
+  claim flattened(disagreeing_sets(routers, ignored))
     == flattened(disagreeing_sets(routers, none))
-      .filter(((_, found)) => not is_ignored(block, found.flow))
+      .filter(((_, found)) => not is_ignored(ignored, found.flow.group))
 
-  sets_keep_the_rest(routers, sorted_addresses(routers), block)
+  sets_keep_the_rest(routers, sorted_addresses(routers), ignored)
 }

@@ -49,7 +49,7 @@ test "a damaged dump shows what its router knows, but not what it lacks" {
     == only_a_knows(host_a)
 }
 
-fn block(text: Str) -> Range { Range.read(text) else panic("it's a multicast network") }
+fn block(text: Str) -> Block { Block.read(text) else panic("it's a multicast network") }
 
 test "a set isn't listed if it disagrees only on ignored groups" {
   routers = [sample_router("a", [rp], [route(:host(host_a))]), sample_router("b", [rp], [])]

@@ -4,6 +4,7 @@ import grants
 import io
 import system
 import ./anycast
+import ./blocks { Block }
 import ./changes
 import ./differences
 import ./folder
@@ -11,15 +12,15 @@ import ./inventories { Inventory }
 import ./parser { Parser }
 import ./report { Verdict }
 import ./routers { Router }
-import ./shared_trees { Range }
+import ./shared_trees
 
 // Audits a folder of route-table dumps, each named ROUTER.dump, for shared-tree state inside the
 // source-specific range, and for anycast RP sets whose members disagree. Exits with 0 if all is
 // well, 1 if anything is flagged, and 2 if the audit is incomplete.
 data Options {
   folder: cli.File,
-  range: Range = shared_trees.standard_range,  // the source-specific range
-  ignore: Range?,  // leave out the groups in NETWORK, except for shared trees that meet the range
+  range: Block = blocks.standard_range,  // the source-specific range
+  ignored: Block?,  // leave out the groups in NETWORK, except for shared trees that meet the range
   inventory: cli.File?,  // also check that the routers and their anycast sets are those in FILE
   print_inventory: Bool,  // print the folder's inventory in place of a report
 }
@@ -27,7 +28,7 @@ data Options {
 Options is cli.Cli {
   folder as "FOLDER",
   range as "--range NETWORK",
-  ignore as "--ignore NETWORK",
+  ignored as "--ignore NETWORK",
   inventory as "--inventory FILE"
 }
 
@@ -39,8 +40,8 @@ fn give_up(reason: LogLine) -> u8 {
 spec fn has_reported(
   routers: [Router],
   misnamed: [Text],
-  range: Range,
-  ignored: Range?,
+  range: Block,
+  ignored: Block?,
   inventory: Inventory?,
   exit_code: u8,
 ) -> Bool {
@@ -61,14 +62,14 @@ spec fn has_audited(options: Options, routers: [Router], misnamed: [Text], exit_
   if options.inventory is some(file) {
     last inventories.read(path) returned inventory
       and path == file.path()
-      and has_reported(routers, misnamed, options.range, options.ignore, inventory, exit_code)
+      and has_reported(routers, misnamed, options.range, options.ignored, inventory, exit_code)
   } else {
-    has_reported(routers, misnamed, options.range, options.ignore, none, exit_code)
+    has_reported(routers, misnamed, options.range, options.ignored, none, exit_code)
   }
 }
 
 // Whether the parser read this dump in full, and it has no wildcard inside the range.
-spec fn was_found_clean(file_name: [u8], range: Range) -> Bool {
+spec fn was_found_clean(file_name: [u8], range: Block) -> Bool {
   any Parser.parse(_, parsed) returned dump {
     parsed == file_name
       and dump.faults.is_empty()
@@ -136,8 +137,8 @@ fn print_inventory(routers: [Router], misnamed: [Text]) -> u8 {
 fn print_report(
   routers: [Router],
   misnamed: [Text],
-  range: Range,
-  ignored: Range?,
+  range: Block,
+  ignored: Block?,
   inventory: Inventory?,
 ) -> u8 {
   claim if io.write_stdout failed _ { result == 2 }
@@ -276,7 +277,7 @@ fn main() -> u8 {
       and identical(listed, given)
   }
 
-  exit_code = print_report(routers, misnamed, options.range, options.ignore, inventory)
+  exit_code = print_report(routers, misnamed, options.range, options.ignored, inventory)
   prove if exit_code == 0 {
     every router in routers { was_found_clean(folder.dump_name(router), options.range) }
   }

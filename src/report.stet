@@ -2,11 +2,12 @@
 import addr
 import printf
 import ./anycast { AnycastSet, Disagreement }
+import ./blocks { Block }
 import ./differences { Difference, Finding }
 import ./ignoring
 import ./routers { Router }
 import ./routes { Entry }
-import ./shared_trees { Range }
+import ./shared_trees
 
 pub table Verdict | exit_code: u8 {
   clean           | 0
@@ -41,10 +42,10 @@ fn listed(names: [Text]) -> Text {
   printf.replace_control_chars(names.join(", "))
 }
 
-pub spec fn has_no_shared_trees(routers: [Router], range: Range) -> Bool {
+pub spec fn has_no_shared_trees(routers: [Router], range: Block) -> Bool {
   every router in routers {
     every entry in router.entries {
-      not (entry.source is :wildcard and shared_trees.is_inside(range, entry.group))
+      not (entry.source is :wildcard and blocks.is_inside(range, entry.group))
     }
   }
 }
@@ -56,7 +57,7 @@ pub spec fn entry_line(entry: Entry) -> [u8] {
 // The two sections that list shared trees.
 type TreeKind = flagged | wider
 
-spec fn is_listed_as(kind: TreeKind, range: Range, entry: Entry) -> Bool {
+spec fn is_listed_as(kind: TreeKind, range: Block, entry: Entry) -> Bool {
   match kind {
     :flagged => shared_trees.should_flag(range, entry)
     :wider => shared_trees.is_wider(range, entry)
@@ -64,12 +65,12 @@ spec fn is_listed_as(kind: TreeKind, range: Range, entry: Entry) -> Bool {
 }
 
 // The router's name, and a line for each entry of this kind. There's nothing if it has none.
-spec fn router_listing(router: Router, range: Range, kind: TreeKind) -> [[u8]] {
+spec fn router_listing(router: Router, range: Block, kind: TreeKind) -> [[u8]] {
   entries = router.entries.filter(entry => is_listed_as(kind, range, entry))
   if entries.is_empty() { [] } else { ["  " + listed([router.name])] + entries.map(entry_line) }
 }
 
-fn router_lines(router: Router, range: Range, kind: TreeKind) -> List<Text> {
+fn router_lines(router: Router, range: Block, kind: TreeKind) -> List<Text> {
   claim result == router_listing(router, range, kind)
 
   entries = match kind {
@@ -87,7 +88,7 @@ fn router_lines(router: Router, range: Range, kind: TreeKind) -> List<Text> {
   lines
 }
 
-fn shared_tree_lines(routers: [Router], range: Range, kind: TreeKind) -> List<Text> {
+fn shared_tree_lines(routers: [Router], range: Block, kind: TreeKind) -> List<Text> {
   claim result == routers.flat_map(router => router_listing(router, range, kind))
   claim if kind is :flagged { result.is_empty() == has_no_shared_trees(routers, range) }
   claim every router in routers {
@@ -130,7 +131,7 @@ fn set_lines(set: AnycastSet) -> List<Text> {
   lines
 }
 
-fn anycast_lines(routers: [Router], ignored: Range?) -> List<Text> {
+fn anycast_lines(routers: [Router], ignored: Block?) -> List<Text> {
   claim result == anycast.disagreeing_sets(routers, ignored).flat_map(set_listing)
   claim result.is_empty() == anycast.disagreeing_sets(routers, ignored).is_empty()
   claim every set in anycast.disagreeing_sets(routers, ignored) {
@@ -165,16 +166,16 @@ fn section(title: Str, lines: [Text]) -> Text {
   if lines.is_empty() { "{title}: none\n" } else { "{title}:\n{lines.join("\n")}\n" }
 }
 
-spec fn range_text(range: Range) -> [u8] { octets(range.first) + "/{range.prefix_length}" }
+spec fn range_text(range: Block) -> [u8] { octets(range.first) + "/{range.prefix_length}" }
 
-spec fn wider_section_text(routers: [Router], range: Range) -> [u8] {
+spec fn wider_section_text(routers: [Router], range: Block) -> [u8] {
   lines = routers.flat_map(router => router_listing(router, range, :wider))
   if lines.is_empty() { return "" }
   section_text("Routers with a wider shared tree that covers " + range_text(range), lines)
 }
 
 // Unlike the other sections, this one is left out if it's empty.
-fn wider_section(routers: [Router], range: Range) -> Text {
+fn wider_section(routers: [Router], range: Block) -> Text {
   claim result == wider_section_text(routers, range)
   claim every router in routers {
     every entry in router.entries {
@@ -243,7 +244,7 @@ spec fn incomplete_line(reason: [u8], names: [Text]) -> [u8] {
   "The audit is incomplete, since " + reason + ": " + listed(names) + "\n"
 }
 
-spec fn ignored_line_text(routers: [Router], range: Range, ignored: Range?) -> [u8] {
+spec fn ignored_line_text(routers: [Router], range: Block, ignored: Block?) -> [u8] {
   block = ignored else return ""
   count =
     routers.sum(router => router.entries.count(entry => ignoring.is_left_out(range, block, entry)))
@@ -251,7 +252,7 @@ spec fn ignored_line_text(routers: [Router], range: Range, ignored: Range?) -> [
   "Ignored " + entries + " in " + range_text(block) + ".\n"
 }
 
-fn ignored_line(routers: [Router], range: Range, ignored: Range?) -> Text {
+fn ignored_line(routers: [Router], range: Block, ignored: Block?) -> Text {
   claim result == ignored_line_text(routers, range, ignored)
 
   block = ignored else return ""
@@ -259,7 +260,7 @@ fn ignored_line(routers: [Router], range: Range, ignored: Range?) -> Text {
   "Ignored {count.with_noun("entry", "entries")} in {block}.\n"
 }
 
-spec fn summary_text(routers: [Router], misnamed: [Text], range: Range, ignored: Range?) -> [u8] {
+spec fn summary_text(routers: [Router], misnamed: [Text], range: Block, ignored: Block?) -> [u8] {
   count = decimal_with_commas(routers.size) + if routers.size == 1 { " router" } else { " routers" }
   damaged = routers.filter(router => not router.is_intact).map(router => router.name)
   "Audited "
@@ -270,7 +271,7 @@ spec fn summary_text(routers: [Router], misnamed: [Text], range: Range, ignored:
     + incomplete_line("these files look like dumps but were skipped", misnamed)
 }
 
-fn summary(routers: [Router], misnamed: [Text], range: Range, ignored: Range?) -> Text {
+fn summary(routers: [Router], misnamed: [Text], range: Block, ignored: Block?) -> Text {
   claim result == summary_text(routers, misnamed, range, ignored)
 
   damaged = routers.filter_map(router => if router.is_intact { none } else { some(router.name) })
@@ -295,7 +296,7 @@ fn missing_line(missing: [Text]) -> Text {
 }
 
 // The sections that don't depend on an inventory, where `sets` are those whose members disagree.
-spec fn dump_sections_text(routers: [Router], range: Range, sets: [AnycastSet]) -> [u8] {
+spec fn dump_sections_text(routers: [Router], range: Block, sets: [AnycastSet]) -> [u8] {
   title = "Routers with shared-tree state in " + range_text(range)
   section_text(title, routers.flat_map(router => router_listing(router, range, :flagged)))
     + wider_section_text(routers, range)
@@ -306,8 +307,8 @@ spec fn dump_sections_text(routers: [Router], range: Range, sets: [AnycastSet]) 
 pub spec fn report_text(
   routers: [Router],
   misnamed: [Text],
-  range: Range,
-  ignored: Range?,
+  range: Block,
+  ignored: Block?,
   sets: [AnycastSet],
   differing: List<Difference>?,
 ) -> [u8] {
@@ -323,8 +324,8 @@ pub spec fn report_text(
 pub fn audit(
   routers: [Router],
   misnamed: [Text],
-  range: Range,
-  ignored: Range?,
+  range: Block,
+  ignored: Block?,
   differing: List<Difference>?,
 ) -> Report {
   claim result.text == report_text(
@@ -368,7 +369,7 @@ pub fn audit(
   claim if result.verdict is :clean {
     every address: u32 {
       every flow: anycast.Flow {
-        if anycast.is_disputed(routers, address, flow) { anycast.is_ignored(ignored, flow) }
+        if anycast.is_disputed(routers, address, flow) { ignoring.is_ignored(ignored, flow.group) }
       }
     }
   }
@@ -396,8 +397,8 @@ pub fn audit(
 pub proof fn inventory_only_adds(
   routers: [Router],
   misnamed: [Text],
-  range: Range,
-  ignored: Range?,
+  range: Block,
+  ignored: Block?,
   differing: List<Difference>,
 ) {
   spec plain = audit(routers, misnamed, range, ignored, none)
@@ -413,10 +414,10 @@ pub proof fn inventory_only_adds(
 pub proof fn ignoring_keeps_incomplete(
   routers: [Router],
   misnamed: [Text],
-  range: Range,
-  block: Range,
+  range: Block,
+  ignored: Block,
   differing: List<Difference>?,
 ) {
-  claim (audit(routers, misnamed, range, block, differing).verdict is :incomplete)
+  claim (audit(routers, misnamed, range, ignored, differing).verdict is :incomplete)
     == (audit(routers, misnamed, range, none, differing).verdict is :incomplete)
 }

@@ -5,7 +5,7 @@ test "a flagged entry is listed whatever its prefix length, and each time that i
   entry = Entry { source: :wildcard, group: 0xe800_ff01, prefix_length, line: 9 }
   entries: List<Entry> = [entry, Entry { ..entry, line: 1000 }]
   router = sample_router("edge-1", [], entries)
-  expect shared_tree_lines([router], shared_trees.standard_range, :flagged) == [
+  expect shared_tree_lines([router], blocks.standard_range, :flagged) == [
     "  edge-1",
     "    (*, 232.0.255.1/{prefix_length}) at line 9",
     "    (*, 232.0.255.1/{prefix_length}) at line 1000",
@@ -20,6 +20,6 @@ test listed {
 test "a large count of ignored entries has commas" {
   entry = Entry { source: :wildcard, group: 0xefff_0001, prefix_length: 32, line: 1 }
   router = sample_router("edge-1", [], List.filled(602, entry))
-  expect ignored_line([router, router], shared_trees.standard_range, Range.read("239.255.0.0/16"))
+  expect ignored_line([router, router], blocks.standard_range, Block.read("239.255.0.0/16"))
     == "Ignored 1,204 entries in 239.255.0.0/16.\n"
 }

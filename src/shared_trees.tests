@@ -1,4 +1,6 @@
-fn is_flagged(source: routes.Source, group: u32, prefix_length: Int, range: Range) -> Bool {
+import ./blocks { standard_range }
+
+fn is_flagged(source: routes.Source, group: u32, prefix_length: Int, range: Block) -> Bool {
   not flagged([Entry { source, group, prefix_length, line: 1 }], range).is_empty()
 }
 
@@ -17,10 +19,10 @@ test "only the group's address counts, whatever its prefix length" {
 }
 
 test "the widest and the narrowest range" {
-  widest = Range.read("224.0.0.0/4") else panic("it's a range")
+  widest = Block.read("224.0.0.0/4") else panic("it's a range")
   expect is_flagged(:wildcard, each(0xe000_0000, 0xefff_ffff), 32, widest)
 
-  narrowest = Range.read("239.1.1.1/32") else panic("it's a range")
+  narrowest = Block.read("239.1.1.1/32") else panic("it's a range")
   expect is_flagged(:wildcard, 0xef01_0101, 32, narrowest)
   expect not is_flagged(:wildcard, each(0xef01_0100, 0xef01_0102), 32, narrowest)
 }
@@ -28,7 +30,7 @@ test "the widest and the narrowest range" {
 fn is_found_wider(source: routes.Source, group: u32, prefix_length: Int, range: Str) -> Bool {
   entry = Entry { source, group, prefix_length, line: 1 }
   if not entry.is_valid() { panic("the test's entry is invalid") }
-  not wider([entry], Range.read(range) else panic("it's a range")).is_empty()
+  not wider([entry], Block.read(range) else panic("it's a range")).is_empty()
 }
 
 test "a wildcard outside the range is wider once its prefix is short enough to take the range in" {
@@ -44,14 +46,4 @@ test "an entry isn't wider if its group is inside the range, or it names its sou
   expect not is_found_wider(:wildcard, 0xe800_0000, length, "232.0.0.0/8")
   expect not is_found_wider(:wildcard, 0xefff_ffff, length, "224.0.0.0/4")
   expect not is_found_wider(:host(0xc000_0209), 0xe000_0000, length, "232.0.0.0/8")
-}
-
-test "a range is read as it's printed" {
-  expect Range.read("232.0.0.0/8") == standard_range
-  expect "{standard_range}" == "232.0.0.0/8"
-}
-
-test "a range has to be an IPv4 multicast network" {
-  expect Range.read(each("", "232.0.0.0", "232.0.0.0/33", "232.1.0.0/8")) is none
-  expect Range.read(each("10.0.0.0/8", "224.0.0.0/3", "240.0.0.0/4", "ff30::/12")) is none
 }
