@@ -47,7 +47,7 @@ spec fn has_reported(
 ) -> Bool {
   differing = if inventory is some(listed) { some(differences.find(routers, listed)) } else { none }
   sets = anycast.disagreeing_sets(routers, ignored)
-  is_clean = report.has_no_shared_trees(routers, range)
+  is_clean = shared_trees.has_nothing_to_flag(routers, range)
     and sets.is_empty()
     and (differing else []).is_empty()
   is_incomplete = routers.any(router => not router.is_intact)
@@ -150,7 +150,7 @@ fn print_report(
     misnamed.is_empty() and every router in routers { router.is_intact }
   }
 
-  claim if result == 0 { report.has_no_shared_trees(routers, range) }
+  claim if result == 0 { shared_trees.has_nothing_to_flag(routers, range) }
   claim if result != 2 and inventory is some(listed) {
     (every name, _ in listed.sets { differences.has_dump(routers, name) })
       and (result == 1 or differences.is_as_listed(routers, listed))

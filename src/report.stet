@@ -9,9 +9,10 @@ import ./routers { Router }
 import ./routes { Entry }
 import ./shared_trees
 
+// `has_findings` is for a flagged entry, a disagreement or a difference, but not for a wider entry.
 pub table Verdict | exit_code: u8 {
   clean           | 0
-  flagged         | 1
+  has_findings    | 1
   incomplete      | 2
 }
 
@@ -28,7 +29,7 @@ fn dotted(address: u32) -> Text {
 }
 
 // A router is named by its file, so a name could otherwise forge a line of the report.
-fn listed(names: [Text]) -> Text {
+fn joined_names(names: [Text]) -> Text {
   claim not result.has('\n')
   claim result == names.join(", ")
     or names.join(", ").chars.remaining().any(c => c.is_unsafe_to_print())
@@ -40,14 +41,6 @@ fn listed(names: [Text]) -> Text {
     and every at, c in given { c.is_unsafe_to_print() or shown[at] == c }
 
   printf.replace_control_chars(names.join(", "))
-}
-
-pub spec fn has_no_shared_trees(routers: [Router], range: Block) -> Bool {
-  every router in routers {
-    every entry in router.entries {
-      not (entry.source is :wildcard and blocks.is_inside(range, entry.group))
-    }
-  }
 }
 
 pub spec fn entry_line(entry: Entry) -> [u8] {
@@ -67,7 +60,11 @@ spec fn is_listed_as(kind: TreeKind, range: Block, entry: Entry) -> Bool {
 // The router's name, and a line for each entry of this kind. There's nothing if it has none.
 spec fn router_listing(router: Router, range: Block, kind: TreeKind) -> [[u8]] {
   entries = router.entries.filter(entry => is_listed_as(kind, range, entry))
-  if entries.is_empty() { [] } else { ["  " + listed([router.name])] + entries.map(entry_line) }
+  if entries.is_empty() {
+    []
+  } else {
+    ["  " + joined_names([router.name])] + entries.map(entry_line)
+  }
 }
 
 fn router_lines(router: Router, range: Block, kind: TreeKind) -> List<Text> {
@@ -80,7 +77,7 @@ fn router_lines(router: Router, range: Block, kind: TreeKind) -> List<Text> {
 
   if entries.is_empty() { return [] }
 
-  var lines: List<Text> = ["  {listed([router.name])}"]
+  var lines: List<Text> = ["  {joined_names([router.name])}"]
   for entry in entries {
     lines.push("    (*, {dotted(entry.group)}/{entry.prefix_length}) at line {entry.line}")
   }
@@ -90,7 +87,10 @@ fn router_lines(router: Router, range: Block, kind: TreeKind) -> List<Text> {
 
 fn shared_tree_lines(routers: [Router], range: Block, kind: TreeKind) -> List<Text> {
   claim result == routers.flat_map(router => router_listing(router, range, kind))
-  claim if kind is :flagged { result.is_empty() == has_no_shared_trees(routers, range) }
+  claim if kind is :flagged {
+    result.is_empty() == shared_trees.has_nothing_to_flag(routers, range)
+  }
+
   claim every router in routers {
     every entry in router.entries {
       if is_listed_as(kind, range, entry) { result.has(entry_line(entry)) }
@@ -109,7 +109,10 @@ fn shared_tree_lines(routers: [Router], range: Block, kind: TreeKind) -> List<Te
 
 spec fn disagreement_line(found: Disagreement) -> [u8] {
   flow = "(" + octets(found.flow.source) + ", " + octets(found.flow.group) + ")"
-  members = "known to " + listed(found.known_to) + "; missing from " + listed(found.missing_from)
+  members = "known to "
+    + joined_names(found.known_to)
+    + "; missing from "
+    + joined_names(found.missing_from)
   "    " + flow + " " + members
 }
 
@@ -124,7 +127,7 @@ fn set_lines(set: AnycastSet) -> List<Text> {
   for found in set.disagreements {
     flow = "({dotted(found.flow.source)}, {dotted(found.flow.group)})"
     lines.push(
-      "    {flow} known to {listed(found.known_to)}; missing from {listed(found.missing_from)}"
+      "    {flow} known to {joined_names(found.known_to)}; missing from {joined_names(found.missing_from)}"
     )
   }
 
@@ -199,7 +202,7 @@ spec fn finding_line(finding: Finding) -> [u8] {
 }
 
 spec fn difference_listing(difference: Difference) -> [[u8]] {
-  ["  " + listed([difference.name])] + difference.findings.map(finding_line)
+  ["  " + joined_names([difference.name])] + difference.findings.map(finding_line)
 }
 
 fn describe(finding: Finding) -> Text {
@@ -217,7 +220,7 @@ fn describe(finding: Finding) -> Text {
 fn difference_lines(difference: Difference) -> List<Text> {
   claim result == difference_listing(difference)
 
-  var lines: List<Text> = ["  {listed([difference.name])}"]
+  var lines: List<Text> = ["  {joined_names([difference.name])}"]
   for finding in difference.findings { lines.push("    {describe(finding)}") }
   lines
 }
@@ -241,7 +244,7 @@ fn inventory_section(differing: [Difference]) -> Text {
 
 spec fn incomplete_line(reason: [u8], names: [Text]) -> [u8] {
   if names.is_empty() { return "" }
-  "The audit is incomplete, since " + reason + ": " + listed(names) + "\n"
+  "The audit is incomplete, since " + reason + ": " + joined_names(names) + "\n"
 }
 
 spec fn ignored_line_text(routers: [Router], range: Block, ignored: Block?) -> [u8] {
@@ -278,11 +281,11 @@ fn summary(routers: [Router], misnamed: [Text], range: Block, ignored: Block?) -
   var text = "Audited {routers.size.with_noun("router", "routers")}.\n"
   text += ignored_line(routers, range, ignored)
   if not damaged.is_empty() {
-    text += "The audit is incomplete, since these dumps are damaged or unreadable: {listed(damaged)}\n"
+    text += "The audit is incomplete, since these dumps are damaged or unreadable: {joined_names(damaged)}\n"
   }
 
   if not misnamed.is_empty() {
-    text += "The audit is incomplete, since these files look like dumps but were skipped: {listed(misnamed)}\n"
+    text += "The audit is incomplete, since these files look like dumps but were skipped: {joined_names(misnamed)}\n"
   }
 
   text
@@ -292,7 +295,7 @@ fn missing_line(missing: [Text]) -> Text {
   claim result == incomplete_line("these routers have no dump", missing)
 
   if missing.is_empty() { return "" }
-  "The audit is incomplete, since these routers have no dump: {listed(missing)}\n"
+  "The audit is incomplete, since these routers have no dump: {joined_names(missing)}\n"
 }
 
 // The sections that don't depend on an inventory, where `sets` are those whose members disagree.
@@ -361,7 +364,7 @@ pub fn audit(
   claim (result.verdict is :clean)
     == (routers.all(router => router.is_intact)
       and misnamed.is_empty()
-      and has_no_shared_trees(routers, range)
+      and shared_trees.has_nothing_to_flag(routers, range)
       and anycast.disagreeing_sets(routers, ignored).is_empty()
       and (differing else []).is_empty())
 
@@ -389,7 +392,7 @@ pub fn audit(
   text += missing_line(missing)
   Report {
     text,
-    verdict: if is_incomplete { :incomplete } else if is_clean { :clean } else { :flagged },
+    verdict: if is_incomplete { :incomplete } else if is_clean { :clean } else { :has_findings },
   }
 }
 

@@ -12,7 +12,7 @@ test "a flagged entry is listed whatever its prefix length, and each time that i
   ]
 }
 
-test listed {
+test joined_names {
   ["Zürich 1", "a.b"]      => "Zürich 1, a.b"
   ["a", "b\nc\u{1b}", "d"] => "a, b\u{fffd}c\u{fffd}, d"
 }

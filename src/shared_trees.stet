@@ -1,9 +1,18 @@
 // Finds shared-tree state inside the source-specific range, and wider trees that cover it.
 import ./blocks { Block }
+import ./routers { Router }
 import ./routes { Entry }
 
 pub spec fn should_flag(range: Block, entry: Entry) -> Bool {
   entry.source is :wildcard and blocks.is_inside(range, entry.group)
+}
+
+pub spec fn has_nothing_to_flag(routers: [Router], range: Block) -> Bool {
+  every router in routers {
+    every entry in router.entries {
+      not (entry.source is :wildcard and blocks.is_inside(range, entry.group))
+    }
+  }
 }
 
 // Returns the entries to flag, in their order.
