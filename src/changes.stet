@@ -5,6 +5,7 @@ import io
 import ./folder
 import ./parser { Parser }
 import ./routers { Router }
+import ./warnings { warn, warn_of_faults }
 
 // The version of each dump in the folder at one time, by its file's name.
 type Versions = Map<Text, Text>
@@ -42,7 +43,7 @@ fn damage_changed(edit routers: List<Router>, earlier: Versions, later: Versions
   for edit router in routers {
     file_name = router.name + folder.dump_suffix
     if later.get(file_name) != earlier.get(file_name) {
-      folder.warn("{file_name}: changed during the audit")
+      warn("{file_name}: changed during the audit")
       router.mark_damaged()
     }
   }
@@ -64,7 +65,7 @@ fn added_routers(earlier: Versions, later: Versions) -> List<Router> {
   for file_name in later.keys() {
     if not earlier.has(file_name) and folder.router_name(file_name) is some(name) {
       dump = folder.unreadable("It was added during the audit")
-      folder.warn_of_faults(file_name, dump.faults)
+      warn_of_faults(file_name, dump.faults)
       added.push(Router(name, dump))
     }
   }
@@ -149,7 +150,7 @@ pub fn read_watching(path: Path, granted: grants.Readable, file_names: [Text]) -
   earlier = look_at(granted, file_names)
   routers = folder.read_routers(granted, file_names)
   later_names = io.list_names(path) catch e {
-    folder.warn("the folder can't be listed again, so each dump counts as changed: {e}")
+    warn("the folder can't be listed again, so each dump counts as changed: {e}")
     []
   }
 

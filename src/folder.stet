@@ -2,25 +2,11 @@
 import grants
 import io
 import system
-import ./parser { Dump, Fault, Parser }
+import ./parser { Dump, Parser }
 import ./routers { Router }
+import ./warnings { Fault, warn, warn_of_faults }
 
 pub const dump_suffix = ".dump"
-
-pub fn warn(message: Str) { Log.line("ssm-audit: {system.unquoted_line(message)}") }
-
-pub fn warn_of_faults(file_name: Str, faults: [Fault]) {
-  for fault in faults {
-    place = if fault.line is some(line) { "{file_name}:{line}" } else { "{file_name}" }
-    warn("{place}: {fault.reason}")
-  }
-}
-
-pub fn warn_of_missing(names: [Text]) {
-  for name in names {
-    warn("{name}{dump_suffix}: missing, though its router is in the inventory")
-  }
-}
 
 // The suffix is spelled out in these three, so that a slip in `dump_suffix` can't change them.
 pub spec fn is_dump_name(file_name: [u8]) -> Bool {

@@ -1,9 +1,9 @@
 // Reads and writes an inventory, which lists the routers and the anycast sets that each is in.
 import addr
 import io
-import ./parser { Fault }
 import ./routers { Router }
 import ./routes
+import ./warnings { Fault }
 
 // The addresses of each listed router's anycast sets, by its name.
 pub data Inventory { sets: Map<Text, List<u32>> }

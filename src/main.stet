@@ -13,6 +13,7 @@ import ./parser { Parser }
 import ./report { Verdict }
 import ./routers { Router }
 import ./shared_trees
+import ./warnings { warn, warn_of_faults }
 
 // Audits a folder of route-table dumps, each named ROUTER.dump, for shared-tree state inside the
 // source-specific range, and for anycast RP sets whose members disagree. Exits with 0 if all is
@@ -134,6 +135,12 @@ fn print_inventory(routers: [Router], misnamed: [Text]) -> u8 {
   0
 }
 
+fn warn_of_missing(names: [Text]) {
+  for name in names {
+    warn("{name}{folder.dump_suffix}: missing, though its router is in the inventory")
+  }
+}
+
 fn print_report(
   routers: [Router],
   misnamed: [Text],
@@ -157,7 +164,7 @@ fn print_report(
   }
 
   differing = inventory.map(listed => differences.find(routers, listed))
-  folder.warn_of_missing(differences.missing_routers(differing else []))
+  warn_of_missing(differences.missing_routers(differing else []))
   outcome = report.audit(routers, misnamed, range, ignored, differing)
   if inventory is some(listed) {
     prove if outcome.verdict is not :incomplete {
@@ -254,7 +261,7 @@ fn main() -> u8 {
   var inventory: Inventory? = none
   if options.inventory is some(file) {
     inventory = inventories.read(file.path()) catch e {
-      folder.warn_of_faults(file.text(), e.faults)
+      warn_of_faults(file.text(), e.faults)
       return Verdict.incomplete.exit_code
     }
   }

@@ -1,9 +1,7 @@
 // The way to the Python parser, legacy/route_dump.py. parser.py answers the port.
 import grants
 import ./routes { Entry }
-
-// Something that the parser refused. There's no line if it's about the dump as a whole.
-pub data Fault { line: Size?, reason: Text }
+import ./warnings { Fault }
 
 pub data Dump { anycast_rps: List<u32>, entries: List<Entry>, faults: List<Fault> }
 pub data Unreadable { reason: Text }

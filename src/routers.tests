@@ -1,5 +1,5 @@
 // Other modules' tests make their routers with this.
-import ./parser { Fault }
+import ./warnings { Fault }
 
 pub fn sample_router(
   name: Str,
