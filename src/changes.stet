@@ -3,6 +3,7 @@
 import grants
 import io
 import ./folder
+import ./naming
 import ./parser { Parser }
 import ./routers { Router }
 import ./warnings { warn, warn_of_faults }
@@ -12,7 +13,7 @@ type Versions = Map<Text, Text>
 
 fn look_at(granted: grants.Readable, file_names: [Text]) -> Versions {
   claim every name: Text {
-    result.has(name) == (folder.is_dump_name(name) and file_names.has(name))
+    result.has(name) == (naming.is_dump_name(name) and file_names.has(name))
   }
 
   claim any Parser.versions(_, names) returned found {
@@ -21,7 +22,7 @@ fn look_at(granted: grants.Readable, file_names: [Text]) -> Versions {
     }
   }
 
-  names = folder.dump_names(file_names)
+  names = naming.dump_names(file_names)
   var versions = Versions()
   for at, version in Parser.versions(granted, names) { versions[names[at]] = version }
   versions
@@ -41,7 +42,7 @@ fn damage_changed(edit routers: List<Router>, earlier: Versions, later: Versions
   claim every at, router in routers { stands_for(router, (old routers)[at], earlier, later) }
 
   for edit router in routers {
-    file_name = router.name + folder.dump_suffix
+    file_name = naming.dump_of(router.name)
     if later.get(file_name) != earlier.get(file_name) {
       warn("{file_name}: changed during the audit")
       router.mark_damaged()
@@ -54,16 +55,16 @@ spec fn is_unread(router: Router) -> Bool {
 }
 
 spec fn added_dumps(earlier: Versions, later: Versions) -> [Text] {
-  later.keys().filter(name => folder.is_dump_name(name) and not earlier.has(name))
+  later.keys().filter(name => naming.is_dump_name(name) and not earlier.has(name))
 }
 
 fn added_routers(earlier: Versions, later: Versions) -> List<Router> {
-  claim result.map(folder.dump_name) == added_dumps(earlier, later)
+  claim result.map(naming.dump_name) == added_dumps(earlier, later)
   claim every router in result { is_unread(router) }
 
   var added = List<Router>()
   for file_name in later.keys() {
-    if not earlier.has(file_name) and folder.router_name(file_name) is some(name) {
+    if not earlier.has(file_name) and naming.router_name(file_name) is some(name) {
       dump = folder.unreadable("It was added during the audit")
       warn_of_faults(file_name, dump.faults)
       added.push(Router(name, dump))
@@ -81,19 +82,19 @@ fn with_changes(take routers: List<Router>, earlier: Versions, later: Versions) 
   }
 
   claim every name in added_dumps(earlier, later) {
-    any router in result { folder.dump_name(router) == name and is_unread(router) }
+    any router in result { naming.dump_name(router) == name and is_unread(router) }
   }
 
   claim every router in result {
     (any read in old routers { stands_for(router, read, earlier, later) })
       or (is_unread(router)
-        and later.has(folder.dump_name(router))
-        and not earlier.has(folder.dump_name(router)))
+        and later.has(naming.dump_name(router))
+        and not earlier.has(naming.dump_name(router)))
   }
 
   damage_changed(edit routers, earlier, later)
   routers.append(added_routers(earlier, later))
-  routers.sort_by(router => router.name + folder.dump_suffix)
+  routers.sort_by(router => naming.sort_key(router.name))
   routers
 }
 
@@ -102,13 +103,13 @@ pub spec fn stayed_still(file_names: [Text]) -> Bool {
   io.list_names never failed
     and (every io.list_names returned names {
       every name in names {
-        if folder.is_dump_name(name) { file_names.has(name) }
+        if naming.is_dump_name(name) { file_names.has(name) }
       }
     })
     and every look_at returned versions {
       every look_at returned others {
         every name in file_names {
-          if folder.is_dump_name(name) {
+          if naming.is_dump_name(name) {
             versions.has(name) and others.get(name) == versions.get(name)
           }
         }
@@ -142,8 +143,8 @@ pub fn read_watching(path: Path, granted: grants.Readable, file_names: [Text]) -
   }
 
   claim every file_name in file_names {
-    if folder.is_dump_name(file_name) {
-      any router in result { folder.dump_name(router) == file_name }
+    if naming.is_dump_name(file_name) {
+      any router in result { naming.dump_name(router) == file_name }
     }
   }
 
@@ -156,7 +157,7 @@ pub fn read_watching(path: Path, granted: grants.Readable, file_names: [Text]) -
 
   later = look_at(granted, later_names)
   prove every name, _ in earlier {
-    any router in routers { folder.dump_name(router) == name }
+    any router in routers { naming.dump_name(router) == name }
   }
 
   checked = with_changes(routers, earlier, later)

@@ -1,6 +1,6 @@
 // Finds the routers that differ from the inventory.
-import ./folder
 import ./inventories { Inventory }
+import ./naming
 import ./routers { Router }
 
 // One way in which a router differs. An address is an anycast set's.
@@ -169,9 +169,7 @@ pub fn find(routers: [Router], inventory: Inventory) -> List<Difference> {
   claim every at in 1..result.size { result[at - 1].name + ".dump" <= result[at].name + ".dump" }
 
   found = with_dumps(routers, inventory) + without_dumps(routers, inventory)
-
-  // The suffix matters: core-4.dump comes before core.dump.
-  found.sorted_by(difference => difference.name + folder.dump_suffix)
+  found.sorted_by(difference => naming.sort_key(difference.name))
 }
 
 // Whatever the findings are, a network that was read in full has none just if it's as listed.

@@ -9,6 +9,7 @@ import ./changes
 import ./differences
 import ./folder
 import ./inventories { Inventory }
+import ./naming
 import ./parser { Parser }
 import ./report { Verdict }
 import ./routers { Router }
@@ -137,7 +138,7 @@ fn print_inventory(routers: [Router], misnamed: [Text]) -> u8 {
 
 fn warn_of_missing(names: [Text]) {
   for name in names {
-    warn("{name}{folder.dump_suffix}: missing, though its router is in the inventory")
+    warn("{naming.dump_of(name)}: missing, though its router is in the inventory")
   }
 }
 
@@ -215,9 +216,9 @@ fn main() -> u8 {
             and if routers.is_empty() {
               result == 2 and io.printed() == ""
             } else if options.print_inventory {
-              has_printed_inventory(routers, folder.misnamed_dumps(file_names), result)
+              has_printed_inventory(routers, naming.misnamed_dumps(file_names), result)
             } else {
-              has_audited(options, routers, folder.misnamed_dumps(file_names), result)
+              has_audited(options, routers, naming.misnamed_dumps(file_names), result)
             }
         }
       }
@@ -227,7 +228,7 @@ fn main() -> u8 {
   claim cli.read failed _ or result != 0 or any cli.read<Options>(_, _, _, _, _) returned options {
     options.print_inventory or any changes.read_watching(path, _, file_names) returned _ {
       path == options.folder.path() and every name in file_names {
-        if folder.is_dump_name(name) { was_found_clean(name, options.range) }
+        if naming.is_dump_name(name) { was_found_clean(name, options.range) }
       }
     }
   }
@@ -236,7 +237,7 @@ fn main() -> u8 {
   claim cli.read failed _ or result == 2 or any cli.read<Options>(_, _, _, _, _) returned options {
     any changes.read_watching(path, _, file_names) returned _ {
       path == options.folder.path()
-        and every name in file_names { not folder.is_misnamed(name, file_names) }
+        and every name in file_names { not naming.is_misnamed(name, file_names) }
     }
   }
 
@@ -274,7 +275,7 @@ fn main() -> u8 {
   }
 
   prove if (every router in routers { router.is_intact }) { changes.stayed_still(file_names) }
-  misnamed = folder.misnamed_dumps(file_names)
+  misnamed = naming.misnamed_dumps(file_names)
   if options.print_inventory { return print_inventory(routers, misnamed) }
 
   prove if options.inventory is some(file) {
@@ -286,12 +287,12 @@ fn main() -> u8 {
 
   exit_code = print_report(routers, misnamed, options.range, options.ignored, inventory)
   prove if exit_code == 0 {
-    every router in routers { was_found_clean(folder.dump_name(router), options.range) }
+    every router in routers { was_found_clean(naming.dump_name(router), options.range) }
   }
 
   prove if exit_code == 0 {
     every name in file_names {
-      if folder.is_dump_name(name) { was_found_clean(name, options.range) }
+      if naming.is_dump_name(name) { was_found_clean(name, options.range) }
     }
   }
 
