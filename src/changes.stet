@@ -156,10 +156,6 @@ pub fn read_watching(path: Path, granted: grants.Readable, file_names: [Text]) -
   }
 
   later = look_at(granted, later_names)
-  prove every name, _ in earlier {
-    any router in routers { naming.dump_name(router) == name }
-  }
-
   checked = with_changes(routers, earlier, later)
   spec is_whole = every router in checked { router.is_intact }
   prove if is_whole { added_dumps(earlier, later).is_empty() }

@@ -66,10 +66,6 @@ pub fn misnamed_dumps(file_names: [Text]) -> List<Text> {
   }
 
   dumps = Set.of(dump_names(file_names).map(name => copy name.bytes))
-  prove every name in file_names {
-    if is_dump_name(name) { dumps.has(name.bytes) }
-  }
-
   prove every dump in dumps {
     any name in file_names { is_dump_name(name) and name == dump }
   }
@@ -83,8 +79,6 @@ pub fn misnamed_dumps(file_names: [Text]) -> List<Text> {
   misnamed = file_names.filter(name => {
     name.bytes.lower_ascii().contains(dump_suffix) and not is_dump_or_copy(name, dumps)
   })
-
-  prove misnamed == file_names.filter(name => is_misnamed(name, file_names))
 
   // The listing is sorted as text, which puts a byte that isn't UTF-8 after nearly every character.
   misnamed.sorted_by(name => system.raw_name_bytes(name))

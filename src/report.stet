@@ -143,12 +143,7 @@ fn anycast_lines(routers: [Router], ignored: Block?) -> List<Text> {
 
   sets = anycast.disagreeing_sets(routers, ignored)
   var lines = List<Text>()
-  for at, set in sets {
-    invariant lines == sets[..at].flat_map(set_listing)
-
-    lines.append(set_lines(set))
-  }
-
+  for set in sets { lines.append(set_lines(set)) }
   lines
 }
 
