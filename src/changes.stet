@@ -2,7 +2,7 @@
 // yet come from another collection than the rest.
 import grants
 import io
-import ./folder
+import ./folder { Contents }
 import ./naming
 import ./parser { Parser }
 import ./routers { Router }
@@ -119,37 +119,40 @@ pub spec fn stayed_still(file_names: [Text]) -> Bool {
 
 // Returns a Router for each dump in `file_names`, and for each that's added while those are read.
 // `granted` is the folder at `path`, as the parser is given it.
-pub fn read_watching(path: Path, granted: grants.Readable, file_names: [Text]) -> List<Router> {
+pub fn read_watching(path: Path, granted: grants.Readable, file_names: [Text]) -> Contents {
   // The folder is looked at before the reading, and is listed and looked at again after it.
-  claim before folder.read_routers(_, _) { look_at(_, file_names) returned _ }
-  claim after folder.read_routers returned _ { io.list_names(path) called and look_at called }
+  claim before folder.read(_, _) { look_at(_, file_names) returned _ }
+  claim after folder.read returned _ { io.list_names(path) called and look_at called }
 
   // Those two looks alone decide which dumps have changed.
   claim before with_changes(read, earlier, later) {
-    folder.read_routers(_, file_names) returned read
+    (any folder.read(_, names) returned contents {
+      names == file_names and contents.routers == read
+    })
       and look_at(_, file_names) returned earlier
       and last look_at(_, later_names) returned later
       and (io.list_names(path) returned later_names or io.list_names(path) failed _)
   }
 
-  claim with_changes returned result
+  claim with_changes returned result.routers
+  claim result.misnamed == naming.misnamed_dumps(file_names)
 
-  claim if not result.is_empty() and (every router in result { router.is_intact }) {
+  claim if not result.routers.is_empty() and (every router in result.routers { router.is_intact }) {
     stayed_still(file_names)
   }
 
-  claim every router in result {
+  claim every router in result.routers {
     if router.is_intact { folder.is_as_parsed(router) }
   }
 
   claim every file_name in file_names {
     if naming.is_dump_name(file_name) {
-      any router in result { naming.dump_name(router) == file_name }
+      any router in result.routers { naming.dump_name(router) == file_name }
     }
   }
 
   earlier = look_at(granted, file_names)
-  routers = folder.read_routers(granted, file_names)
+  Contents { routers, misnamed } = folder.read(granted, file_names)
   later_names = io.list_names(path) catch e {
     warn("the folder can't be listed again, so each dump counts as changed: {e}")
     []
@@ -171,5 +174,5 @@ pub fn read_watching(path: Path, granted: grants.Readable, file_names: [Text]) -
     every name, version in later { earlier.get(name) == version }
   }
 
-  checked
+  Contents { routers: checked, misnamed }
 }

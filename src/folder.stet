@@ -6,6 +6,12 @@ import ./parser { Dump, Parser }
 import ./routers { Router }
 import ./warnings { Fault, warn, warn_of_faults }
 
+// All that's known of a folder once it has been read.
+pub data Contents {
+  routers: List<Router>,
+  misnamed: List<Text>,  // The files that look like dumps, but weren't read.
+}
+
 // Whether the router holds just what the parser returned for its dump, or else nothing, because the
 // parser couldn't read it.
 pub spec fn is_as_parsed(router: Router) -> Bool {
@@ -46,26 +52,28 @@ fn read_router(folder: grants.Readable, file_name: Str, name: Str) -> Router {
 }
 
 // Returns a Router for each NAME.dump, even one that can't be read.
-pub fn read_routers(folder: grants.Readable, file_names: [Text]) -> List<Router> {
+pub fn read(folder: grants.Readable, file_names: [Text]) -> Contents {
   // Each dump becomes one router, whatever else its name has in it, and nothing else does.
-  claim result.map(dump_name) == file_names.filter(is_dump_name)
+  claim result.routers.map(dump_name) == file_names.filter(is_dump_name)
   claim every file_name in file_names {
     if is_dump_name(file_name) {
-      any router in result { dump_name(router) == file_name }
+      any router in result.routers { dump_name(router) == file_name }
     }
   }
 
-  claim every router in result { is_as_parsed(router) }
+  claim every router in result.routers { is_as_parsed(router) }
+  claim result.misnamed == naming.misnamed_dumps(file_names)
 
-  misnamed = Set.of(naming.misnamed_dumps(file_names))
+  misnamed = naming.misnamed_dumps(file_names)
+  misnamed_set = Set.of(misnamed)
   var routers = List<Router>()
   for file_name in file_names {
     if naming.router_name(file_name) is some(name) {
       routers.push(read_router(folder, file_name, name))
-    } else if misnamed.has(file_name) or not file_name.starts_with(".") {
+    } else if misnamed_set.has(file_name) or not file_name.starts_with(".") {
       warn("{file_name}: skipped, since it isn't named ROUTER.dump")
     }
   }
 
-  routers
+  Contents { routers, misnamed }
 }

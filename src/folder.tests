@@ -16,7 +16,7 @@ FakeParser is Parser {
 with Parser = FakeParser {}, Log = FakeLog.new()
 
 fn router_names(file_names: [Text]) -> List<Text> {
-  read_routers(grants.readable("dumps"), file_names).map(router => router.name)
+  read(grants.readable("dumps"), file_names).routers.map(router => router.name)
 }
 
 test "a router's name may have anything in it" {

@@ -7,7 +7,7 @@ import ./anycast
 import ./blocks { Block }
 import ./changes
 import ./differences
-import ./folder
+import ./folder { Contents }
 import ./inventories { Inventory }
 import ./naming
 import ./parser { Parser }
@@ -211,14 +211,14 @@ fn main() -> u8 {
       if options.print_inventory and options.inventory is not none {
         result == 2 and io.printed() == ""
       } else {
-        any changes.read_watching(_, _, file_names) returned routers {
+        any changes.read_watching(_, _, file_names) returned contents {
           io.list_names(options.folder.path()) returned file_names
-            and if routers.is_empty() {
+            and if contents.routers.is_empty() {
               result == 2 and io.printed() == ""
             } else if options.print_inventory {
-              has_printed_inventory(routers, naming.misnamed_dumps(file_names), result)
+              has_printed_inventory(contents.routers, naming.misnamed_dumps(file_names), result)
             } else {
-              has_audited(options, routers, naming.misnamed_dumps(file_names), result)
+              has_audited(options, contents.routers, naming.misnamed_dumps(file_names), result)
             }
         }
       }
@@ -245,9 +245,9 @@ fn main() -> u8 {
   claim cli.read failed _ or result == 2 or any cli.read<Options>(_, _, _, _, _) returned options {
     if options.inventory is some(file) {
       any inventories.read(path) returned inventory {
-        path == file.path() and any changes.read_watching(_, _, file_names) returned routers {
+        path == file.path() and any changes.read_watching(_, _, file_names) returned contents {
           io.list_names(options.folder.path()) returned file_names
-            and meets_inventory(routers, inventory, result)
+            and meets_inventory(contents.routers, inventory, result)
         }
       }
     }
@@ -269,13 +269,13 @@ fn main() -> u8 {
 
   folder_path = options.folder.path()
   file_names = io.list_names(folder_path) catch e { return give_up("{e}") }
-  routers = changes.read_watching(folder_path, grants.readable(folder_path), file_names)
+  Contents { routers, misnamed } =
+    changes.read_watching(folder_path, grants.readable(folder_path), file_names)
   if routers.is_empty() {
     return give_up("{options.folder} has no file named ROUTER.dump")
   }
 
   prove if (every router in routers { router.is_intact }) { changes.stayed_still(file_names) }
-  misnamed = naming.misnamed_dumps(file_names)
   if options.print_inventory { return print_inventory(routers, misnamed) }
 
   prove if options.inventory is some(file) {
