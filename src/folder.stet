@@ -12,6 +12,10 @@ pub data Contents {
   misnamed: List<Text>,  // The files that look like dumps, but weren't read.
 }
 
+pub spec fn is_whole(folder: Contents) -> Bool {
+  folder.misnamed.is_empty() and every router in folder.routers { router.is_intact }
+}
+
 // Whether the router holds just what the parser returned for its dump, or else nothing, because the
 // parser couldn't read it.
 pub spec fn is_as_parsed(router: Router) -> Bool {

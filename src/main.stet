@@ -8,6 +8,7 @@ import ./blocks { Block }
 import ./changes
 import ./differences
 import ./folder { Contents }
+import ./gaps
 import ./inventories { Inventory }
 import ./naming
 import ./parser { Parser }
@@ -40,33 +41,33 @@ fn give_up(reason: LogLine) -> u8 {
 
 // Whether the report on these routers is all that was printed, and this is its exit code.
 spec fn has_reported(
-  routers: [Router],
-  misnamed: [Text],
+  contents: Contents,
   range: Block,
   ignored: Block?,
   inventory: Inventory?,
   exit_code: u8,
 ) -> Bool {
+  routers = contents.routers
   differing = if inventory is some(listed) { some(differences.find(routers, listed)) } else { none }
   sets = anycast.disagreeing_sets(routers, ignored)
   is_clean = shared_trees.has_nothing_to_flag(routers, range)
     and sets.is_empty()
     and (differing else []).is_empty()
   is_incomplete = routers.any(router => not router.is_intact)
-    or not misnamed.is_empty()
+    or not contents.misnamed.is_empty()
     or differences.has_missing(differing else [])
-  io.printed() == report.report_text(routers, misnamed, range, ignored, sets, differing)
+  io.printed() == report.report_text(contents, range, ignored, sets, differing)
     and exit_code == if is_incomplete { 2 } else if is_clean { 0 } else { 1 }
 }
 
 // The same, for the range, and any ignored block and inventory, that the options name.
-spec fn has_audited(options: Options, routers: [Router], misnamed: [Text], exit_code: u8) -> Bool {
+spec fn has_audited(options: Options, contents: Contents, exit_code: u8) -> Bool {
   if options.inventory is some(file) {
     last inventories.read(path) returned inventory
       and path == file.path()
-      and has_reported(routers, misnamed, options.range, options.ignored, inventory, exit_code)
+      and has_reported(contents, options.range, options.ignored, inventory, exit_code)
   } else {
-    has_reported(routers, misnamed, options.range, options.ignored, none, exit_code)
+    has_reported(contents, options.range, options.ignored, none, exit_code)
   }
 }
 
@@ -93,38 +94,30 @@ fn refuse_to_print(reason: Str, names: [Text]) -> u8 {
   give_up(system.unquoted_line("no inventory was printed, since {reason}: {names.join(", ")}"))
 }
 
-spec fn is_printable(routers: [Router], misnamed: [Text]) -> Bool {
-  misnamed.is_empty()
-    and every router in routers { router.is_intact and inventories.can_hold_name(router.name) }
+spec fn is_printable(contents: Contents) -> Bool {
+  contents.misnamed.is_empty() and every router in contents.routers {
+    router.is_intact and inventories.can_hold_name(router.name)
+  }
 }
 
 // Whether these routers' inventory is all that was printed, or else it was rightly refused.
-spec fn has_printed_inventory(routers: [Router], misnamed: [Text], exit_code: u8) -> Bool {
-  if is_printable(routers, misnamed) {
-    exit_code == 0 and io.printed() == inventories.of(routers).text()
+spec fn has_printed_inventory(contents: Contents, exit_code: u8) -> Bool {
+  if is_printable(contents) {
+    exit_code == 0 and io.printed() == inventories.of(contents.routers).text()
   } else {
     exit_code == 2 and io.printed() == ""
   }
 }
 
-fn print_inventory(routers: [Router], misnamed: [Text]) -> u8 {
-  claim if not is_printable(routers, misnamed) { result == 2 and io.printed() == "" }
-  claim if is_printable(routers, misnamed) {
-    result == 0 or (result == 2 and io.write_stdout failed _)
-  }
+fn print_inventory(contents: Contents) -> u8 {
+  claim if not is_printable(contents) { result == 2 and io.printed() == "" }
+  claim if is_printable(contents) { result == 0 or (result == 2 and io.write_stdout failed _) }
 
-  claim if result == 0 { has_printed_inventory(routers, misnamed, result) }
+  claim if result == 0 { has_printed_inventory(contents, result) }
 
-  damaged = routers.filter(router => not router.is_intact).map(router => router.name)
-  prove damaged.is_empty() == every router in routers { router.is_intact }
-  if not damaged.is_empty() {
-    return refuse_to_print("these dumps are damaged or unreadable", damaged)
-  }
+  if gaps.find(contents, []).first() is some(gap) { return refuse_to_print(gap.reason, gap.names) }
 
-  if not misnamed.is_empty() {
-    return refuse_to_print("these files look like dumps but were skipped", misnamed)
-  }
-
+  routers = contents.routers
   unfit = routers.map(router => router.name).filter(name => not inventories.can_hold_name(name))
   prove unfit.is_empty() == every router in routers { inventories.can_hold_name(router.name) }
   if not unfit.is_empty() { return refuse_to_print("it can't hold these names", unfit) }
@@ -142,20 +135,15 @@ fn warn_of_missing(names: [Text]) {
   }
 }
 
-fn print_report(
-  routers: [Router],
-  misnamed: [Text],
-  range: Block,
-  ignored: Block?,
-  inventory: Inventory?,
-) -> u8 {
+fn print_report(contents: Contents, range: Block, ignored: Block?, inventory: Inventory?) -> u8 {
+  spec routers = contents.routers
   claim if io.write_stdout failed _ { result == 2 }
   claim if io.write_stdout never failed {
-    has_reported(routers, misnamed, range, ignored, inventory, result)
+    has_reported(contents, range, ignored, inventory, result)
   }
 
   claim if result != 2 {
-    misnamed.is_empty() and every router in routers { router.is_intact }
+    contents.misnamed.is_empty() and every router in routers { router.is_intact }
   }
 
   claim if result == 0 { shared_trees.has_nothing_to_flag(routers, range) }
@@ -164,9 +152,9 @@ fn print_report(
       and (result == 1 or differences.is_as_listed(routers, listed))
   }
 
-  differing = inventory.map(listed => differences.find(routers, listed))
+  differing = inventory.map(listed => differences.find(contents.routers, listed))
   warn_of_missing(differences.missing_routers(differing else []))
-  outcome = report.audit(routers, misnamed, range, ignored, differing)
+  outcome = report.audit(contents, range, ignored, differing)
   if inventory is some(listed) {
     prove if outcome.verdict is not :incomplete {
       every name, _ in listed.sets { not differences.is_true_of(routers, listed, name, :no_dump) }
@@ -213,12 +201,13 @@ fn main() -> u8 {
       } else {
         any changes.read_watching(_, _, file_names) returned contents {
           io.list_names(options.folder.path()) returned file_names
+            and contents.misnamed == naming.misnamed_dumps(file_names)
             and if contents.routers.is_empty() {
               result == 2 and io.printed() == ""
             } else if options.print_inventory {
-              has_printed_inventory(contents.routers, naming.misnamed_dumps(file_names), result)
+              has_printed_inventory(contents, result)
             } else {
-              has_audited(options, contents.routers, naming.misnamed_dumps(file_names), result)
+              has_audited(options, contents, result)
             }
         }
       }
@@ -269,14 +258,14 @@ fn main() -> u8 {
 
   folder_path = options.folder.path()
   file_names = io.list_names(folder_path) catch e { return give_up("{e}") }
-  Contents { routers, misnamed } =
-    changes.read_watching(folder_path, grants.readable(folder_path), file_names)
+  contents = changes.read_watching(folder_path, grants.readable(folder_path), file_names)
+  routers = contents.routers
   if routers.is_empty() {
     return give_up("{options.folder} has no file named ROUTER.dump")
   }
 
   prove if (every router in routers { router.is_intact }) { changes.stayed_still(file_names) }
-  if options.print_inventory { return print_inventory(routers, misnamed) }
+  if options.print_inventory { return print_inventory(contents) }
 
   prove if options.inventory is some(file) {
     last inventories.read(path) returned given
@@ -285,7 +274,7 @@ fn main() -> u8 {
       and identical(listed, given)
   }
 
-  exit_code = print_report(routers, misnamed, options.range, options.ignored, inventory)
+  exit_code = print_report(contents, options.range, options.ignored, inventory)
   prove if exit_code == 0 {
     every router in routers { was_found_clean(naming.dump_name(router), options.range) }
   }
@@ -300,7 +289,6 @@ fn main() -> u8 {
     meets_inventory(routers, listed, exit_code)
   }
 
-  prove (exit_code == 2 and io.write_stdout failed _)
-    or has_audited(options, routers, misnamed, exit_code)
+  prove (exit_code == 2 and io.write_stdout failed _) or has_audited(options, contents, exit_code)
   exit_code
 }

@@ -4,6 +4,8 @@ import printf
 import ./anycast { AnycastSet, Disagreement }
 import ./blocks { Block }
 import ./differences { Difference, Finding }
+import ./folder { Contents }
+import ./gaps { Gap }
 import ./ignoring
 import ./routers { Router }
 import ./routes { Entry }
@@ -237,11 +239,6 @@ fn inventory_section(differing: [Difference]) -> Text {
   section("Routers that differ from the inventory", lines)
 }
 
-spec fn incomplete_line(reason: [u8], names: [Text]) -> [u8] {
-  if names.is_empty() { return "" }
-  "The audit is incomplete, since " + reason + ": " + joined_names(names) + "\n"
-}
-
 spec fn ignored_line_text(routers: [Router], range: Block, ignored: Block?) -> [u8] {
   block = ignored else return ""
   count =
@@ -258,39 +255,37 @@ fn ignored_line(routers: [Router], range: Block, ignored: Block?) -> Text {
   "Ignored {count.with_noun("entry", "entries")} in {block}.\n"
 }
 
-spec fn summary_text(routers: [Router], misnamed: [Text], range: Block, ignored: Block?) -> [u8] {
+spec fn summary_text(routers: [Router], range: Block, ignored: Block?) -> [u8] {
   count = decimal_with_commas(routers.size) + if routers.size == 1 { " router" } else { " routers" }
-  damaged = routers.filter(router => not router.is_intact).map(router => router.name)
-  "Audited "
-    + count
-    + ".\n"
-    + ignored_line_text(routers, range, ignored)
-    + incomplete_line("these dumps are damaged or unreadable", damaged)
-    + incomplete_line("these files look like dumps but were skipped", misnamed)
+  "Audited " + count + ".\n" + ignored_line_text(routers, range, ignored)
 }
 
-fn summary(routers: [Router], misnamed: [Text], range: Block, ignored: Block?) -> Text {
-  claim result == summary_text(routers, misnamed, range, ignored)
+fn summary(routers: [Router], range: Block, ignored: Block?) -> Text {
+  claim result == summary_text(routers, range, ignored)
 
-  damaged = routers.filter_map(router => if router.is_intact { none } else { some(router.name) })
-  var text = "Audited {routers.size.with_noun("router", "routers")}.\n"
-  text += ignored_line(routers, range, ignored)
-  if not damaged.is_empty() {
-    text += "The audit is incomplete, since these dumps are damaged or unreadable: {joined_names(damaged)}\n"
-  }
+  "Audited {routers.size.with_noun("router", "routers")}.\n" + ignored_line(routers, range, ignored)
+}
 
-  if not misnamed.is_empty() {
-    text += "The audit is incomplete, since these files look like dumps but were skipped: {joined_names(misnamed)}\n"
+spec fn incomplete_line(reason: [u8], names: [Text]) -> [u8] {
+  if names.is_empty() { return "" }
+  "The audit is incomplete, since " + reason + ": " + joined_names(names) + "\n"
+}
+
+// The reasons are spelled out again, so that a slip in gaps.stet can't change them here.
+spec fn gaps_text(folder: Contents, missing: [Text]) -> [u8] {
+  damaged = folder.routers.filter(router => not router.is_intact).map(router => router.name)
+  incomplete_line("these dumps are damaged or unreadable", damaged)
+    + incomplete_line("these files look like dumps but were skipped", folder.misnamed)
+    + incomplete_line("these routers have no dump", missing)
+}
+
+fn gap_lines(found: [Gap]) -> Text {
+  var text = ""
+  for gap in found {
+    text += "The audit is incomplete, since {gap.reason}: {joined_names(gap.names)}\n"
   }
 
   text
-}
-
-fn missing_line(missing: [Text]) -> Text {
-  claim result == incomplete_line("these routers have no dump", missing)
-
-  if missing.is_empty() { return "" }
-  "The audit is incomplete, since these routers have no dump: {joined_names(missing)}\n"
 }
 
 // The sections that don't depend on an inventory, where `sets` are those whose members disagree.
@@ -303,37 +298,30 @@ spec fn dump_sections_text(routers: [Router], range: Block, sets: [AnycastSet]) 
 
 // The whole report, where `sets` are those whose members disagree.
 pub spec fn report_text(
-  routers: [Router],
-  misnamed: [Text],
+  folder: Contents,
   range: Block,
   ignored: Block?,
   sets: [AnycastSet],
   differing: List<Difference>?,
 ) -> [u8] {
-  dump_sections_text(routers, range, sets)
+  dump_sections_text(folder.routers, range, sets)
     + (if differing is some(found) { inventory_section_text(found) } else { "" })
-    + summary_text(routers, misnamed, range, ignored)
-    + incomplete_line("these routers have no dump", differences.missing_routers(differing else []))
+    + summary_text(folder.routers, range, ignored)
+    + gaps_text(folder, differences.missing_routers(differing else []))
 }
 
-// `misnamed` has the files that look like dumps, but weren't read. `ignored` is the block of groups
+// `ignored` is the block of groups
 // to leave out, if any. `differing` has the routers that differ from the inventory, or is none if
 // there's no inventory.
 pub fn audit(
-  routers: [Router],
-  misnamed: [Text],
+  folder: Contents,
   range: Block,
   ignored: Block?,
   differing: List<Difference>?,
 ) -> Report {
-  claim result.text == report_text(
-    routers,
-    misnamed,
-    range,
-    ignored,
-    anycast.disagreeing_sets(routers, ignored),
-    differing,
-  )
+  spec routers = folder.routers
+  claim result.text
+    == report_text(folder, range, ignored, anycast.disagreeing_sets(routers, ignored), differing)
 
   // Whatever the layout, no flagged or wider entry and no disagreement is left out of the text.
   claim every router in routers {
@@ -354,11 +342,11 @@ pub fn audit(
 
   claim (result.verdict is :incomplete)
     == (routers.any(router => not router.is_intact)
-      or not misnamed.is_empty()
+      or not folder.misnamed.is_empty()
       or differences.has_missing(differing else []))
   claim (result.verdict is :clean)
     == (routers.all(router => router.is_intact)
-      and misnamed.is_empty()
+      and folder.misnamed.is_empty()
       and shared_trees.has_nothing_to_flag(routers, range)
       and anycast.disagreeing_sets(routers, ignored).is_empty()
       and (differing else []).is_empty())
@@ -372,37 +360,41 @@ pub fn audit(
     }
   }
 
-  trees = shared_tree_lines(routers, range, :flagged)
-  disagreements = anycast_lines(routers, ignored)
-  missing = differences.missing_routers(differing else [])
-  is_incomplete =
-    routers.any(router => not router.is_intact) or not misnamed.is_empty() or not missing.is_empty()
+  trees = shared_tree_lines(folder.routers, range, :flagged)
+  disagreements = anycast_lines(folder.routers, ignored)
+  found_gaps = gaps.find(folder, differences.missing_routers(differing else []))
   is_clean = trees.is_empty() and disagreements.is_empty() and (differing else []).is_empty()
 
   var text = section("Routers with shared-tree state in {range}", trees)
-  text += wider_section(routers, range)
+  text += wider_section(folder.routers, range)
   text += section("Anycast RP sets whose members disagree", disagreements)
   if differing is some(found) { text += inventory_section(found) }
-  text += summary(routers, misnamed, range, ignored)
-  text += missing_line(missing)
+  text += summary(folder.routers, range, ignored)
+  text += gap_lines(found_gaps)
   Report {
     text,
-    verdict: if is_incomplete { :incomplete } else if is_clean { :clean } else { :has_findings },
+    verdict: if not found_gaps.is_empty() {
+      :incomplete
+    } else if is_clean {
+      :clean
+    } else {
+      :has_findings
+    },
   }
 }
 
 // An inventory leaves every line of the report as it was, and never lowers the exit code.
 pub proof fn inventory_only_adds(
-  routers: [Router],
-  misnamed: [Text],
+  folder: Contents,
   range: Block,
   ignored: Block?,
   differing: List<Difference>,
 ) {
-  spec plain = audit(routers, misnamed, range, ignored, none)
-  spec checked = audit(routers, misnamed, range, ignored, differing)
-  spec sections = dump_sections_text(routers, range, anycast.disagreeing_sets(routers, ignored))
-  spec ending = summary_text(routers, misnamed, range, ignored)
+  spec plain = audit(folder, range, ignored, none)
+  spec checked = audit(folder, range, ignored, differing)
+  spec sections =
+    dump_sections_text(folder.routers, range, anycast.disagreeing_sets(folder.routers, ignored))
+  spec ending = summary_text(folder.routers, range, ignored) + gaps_text(folder, [])
   claim plain.text == sections + ending and sections.ends_with("\n") and ending.ends_with("\n")
   claim checked.text.starts_with(sections + inventory_section_text(differing) + ending)
   claim checked.verdict.exit_code >= plain.verdict.exit_code
@@ -410,12 +402,11 @@ pub proof fn inventory_only_adds(
 
 // An ignored block neither hides that an audit is incomplete, nor makes it so.
 pub proof fn ignoring_keeps_incomplete(
-  routers: [Router],
-  misnamed: [Text],
+  folder: Contents,
   range: Block,
   ignored: Block,
   differing: List<Difference>?,
 ) {
-  claim (audit(routers, misnamed, range, ignored, differing).verdict is :incomplete)
-    == (audit(routers, misnamed, range, none, differing).verdict is :incomplete)
+  claim (audit(folder, range, ignored, differing).verdict is :incomplete)
+    == (audit(folder, range, none, differing).verdict is :incomplete)
 }
