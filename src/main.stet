@@ -4,6 +4,7 @@ import grants
 import io
 import system
 import ./anycast
+import ./audits { Audit }
 import ./blocks { Block }
 import ./changes
 import ./differences
@@ -39,35 +40,36 @@ fn give_up(reason: LogLine) -> u8 {
   io.report(Verdict.incomplete.exit_code, "ssm-audit: {reason}")
 }
 
-// Whether the report on these routers is all that was printed, and this is its exit code.
-spec fn has_reported(
-  contents: Contents,
-  range: Block,
-  ignored: Block?,
-  inventory: Inventory?,
-  exit_code: u8,
-) -> Bool {
-  routers = contents.routers
-  differing = if inventory is some(listed) { some(differences.find(routers, listed)) } else { none }
-  sets = anycast.disagreeing_sets(routers, ignored)
-  is_clean = shared_trees.has_nothing_to_flag(routers, range)
+// Whether the audit's report is all that was printed, and this is its exit code.
+spec fn has_reported(audit: Audit, exit_code: u8) -> Bool {
+  routers = audit.folder.routers
+  differing = if audit.inventory is some(listed) { differences.find(routers, listed) } else { [] }
+  sets = anycast.disagreeing_sets(routers, audit.ignored)
+  is_clean = shared_trees.has_nothing_to_flag(routers, audit.range)
     and sets.is_empty()
-    and (differing else []).is_empty()
+    and differing.is_empty()
   is_incomplete = routers.any(router => not router.is_intact)
-    or not contents.misnamed.is_empty()
-    or differences.has_missing(differing else [])
-  io.printed() == report.report_text(contents, range, ignored, sets, differing)
+    or not audit.folder.misnamed.is_empty()
+    or differences.has_missing(differing)
+  io.printed() == report.report_text(audit, sets, differing)
     and exit_code == if is_incomplete { 2 } else if is_clean { 0 } else { 1 }
 }
 
 // The same, for the range, and any ignored block and inventory, that the options name.
 spec fn has_audited(options: Options, contents: Contents, exit_code: u8) -> Bool {
+  plain = Audit {
+    folder: contents,
+    range: options.range,
+    ignored: options.ignored,
+    inventory: none,
+  }
+
   if options.inventory is some(file) {
     last inventories.read(path) returned inventory
       and path == file.path()
-      and has_reported(contents, options.range, options.ignored, inventory, exit_code)
+      and has_reported(Audit { ..plain, inventory }, exit_code)
   } else {
-    has_reported(contents, options.range, options.ignored, none, exit_code)
+    has_reported(plain, exit_code)
   }
 }
 
@@ -135,27 +137,19 @@ fn warn_of_missing(names: [Text]) {
   }
 }
 
-fn print_report(contents: Contents, range: Block, ignored: Block?, inventory: Inventory?) -> u8 {
-  spec routers = contents.routers
+fn print_report(audit: Audit) -> u8 {
+  spec routers = audit.folder.routers
   claim if io.write_stdout failed _ { result == 2 }
-  claim if io.write_stdout never failed {
-    has_reported(contents, range, ignored, inventory, result)
-  }
-
-  claim if result != 2 {
-    contents.misnamed.is_empty() and every router in routers { router.is_intact }
-  }
-
-  claim if result == 0 { shared_trees.has_nothing_to_flag(routers, range) }
-  claim if result != 2 and inventory is some(listed) {
+  claim if io.write_stdout never failed { has_reported(audit, result) }
+  claim if result != 2 { folder.is_whole(audit.folder) }
+  claim if result == 0 { shared_trees.has_nothing_to_flag(routers, audit.range) }
+  claim if result != 2 and audit.inventory is some(listed) {
     (every name, _ in listed.sets { differences.has_dump(routers, name) })
       and (result == 1 or differences.is_as_listed(routers, listed))
   }
 
-  differing = inventory.map(listed => differences.find(contents.routers, listed))
-  warn_of_missing(differences.missing_routers(differing else []))
-  outcome = report.audit(contents, range, ignored, differing)
-  if inventory is some(listed) {
+  outcome = report.of(audit)
+  if audit.inventory is some(listed) {
     prove if outcome.verdict is not :incomplete {
       every name, _ in listed.sets { not differences.is_true_of(routers, listed, name, :no_dump) }
     }
@@ -165,6 +159,7 @@ fn print_report(contents: Contents, range: Block, ignored: Block?, inventory: In
     }
   }
 
+  warn_of_missing(outcome.missing)
   io.write_stdout(outcome.text) catch e { return give_up("the report was cut short: {e}") }
   outcome.verdict.exit_code
 }
@@ -259,8 +254,8 @@ fn main() -> u8 {
   folder_path = options.folder.path()
   file_names = io.list_names(folder_path) catch e { return give_up("{e}") }
   contents = changes.read_watching(folder_path, grants.readable(folder_path), file_names)
-  routers = contents.routers
-  if routers.is_empty() {
+  spec routers = contents.routers
+  if contents.routers.is_empty() {
     return give_up("{options.folder} has no file named ROUTER.dump")
   }
 
@@ -274,7 +269,8 @@ fn main() -> u8 {
       and identical(listed, given)
   }
 
-  exit_code = print_report(contents, options.range, options.ignored, inventory)
+  audit = Audit { folder: contents, range: options.range, ignored: options.ignored, inventory }
+  exit_code = print_report(audit)
   prove if exit_code == 0 {
     every router in routers { was_found_clean(naming.dump_name(router), options.range) }
   }
@@ -285,10 +281,11 @@ fn main() -> u8 {
     }
   }
 
-  prove if exit_code != 2 and inventory is some(listed) {
+  prove if exit_code != 2 and audit.inventory is some(listed) {
     meets_inventory(routers, listed, exit_code)
   }
 
-  prove (exit_code == 2 and io.write_stdout failed _) or has_audited(options, contents, exit_code)
+  prove (exit_code == 2 and io.write_stdout failed _)
+    or has_audited(options, audit.folder, exit_code)
   exit_code
 }

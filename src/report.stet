@@ -1,7 +1,8 @@
-// Audits the routers, and words what was found.
+// Words what an audit finds, and gives its verdict.
 import addr
 import printf
 import ./anycast { AnycastSet, Disagreement }
+import ./audits { Audit }
 import ./blocks { Block }
 import ./differences { Difference, Finding }
 import ./folder { Contents }
@@ -18,7 +19,11 @@ pub table Verdict | exit_code: u8 {
   incomplete      | 2
 }
 
-pub data Report { text: Text, verdict: Verdict }
+pub data Report {
+  text: Text,
+  verdict: Verdict,
+  missing: List<Text>,  // The inventory's routers that have no dump.
+}
 
 spec fn octets(address: u32) -> [u8] {
   "{address / 0x100_0000}.{address / 0x1_0000 % 256}.{address / 256 % 256}.{address % 256}"
@@ -166,12 +171,12 @@ fn section(title: Str, lines: [Text]) -> Text {
   if lines.is_empty() { "{title}: none\n" } else { "{title}:\n{lines.join("\n")}\n" }
 }
 
-spec fn range_text(range: Block) -> [u8] { octets(range.first) + "/{range.prefix_length}" }
+spec fn block_text(block: Block) -> [u8] { octets(block.first) + "/{block.prefix_length}" }
 
 spec fn wider_section_text(routers: [Router], range: Block) -> [u8] {
   lines = routers.flat_map(router => router_listing(router, range, :wider))
   if lines.is_empty() { return "" }
-  section_text("Routers with a wider shared tree that covers " + range_text(range), lines)
+  section_text("Routers with a wider shared tree that covers " + block_text(range), lines)
 }
 
 // Unlike the other sections, this one is left out if it's empty.
@@ -239,31 +244,34 @@ fn inventory_section(differing: [Difference]) -> Text {
   section("Routers that differ from the inventory", lines)
 }
 
-spec fn ignored_line_text(routers: [Router], range: Block, ignored: Block?) -> [u8] {
-  block = ignored else return ""
-  count =
-    routers.sum(router => router.entries.count(entry => ignoring.is_left_out(range, block, entry)))
+spec fn ignored_line_text(audit: Audit) -> [u8] {
+  ignored = audit.ignored else return ""
+  count = audit.folder.routers.sum(router => {
+    router.entries.count(entry => ignoring.is_left_out(audit.range, ignored, entry))
+  })
+
   entries = decimal_with_commas(count) + if count == 1 { " entry" } else { " entries" }
-  "Ignored " + entries + " in " + range_text(block) + ".\n"
+  "Ignored " + entries + " in " + block_text(ignored) + ".\n"
 }
 
-fn ignored_line(routers: [Router], range: Block, ignored: Block?) -> Text {
-  claim result == ignored_line_text(routers, range, ignored)
+fn ignored_line(audit: Audit) -> Text {
+  claim result == ignored_line_text(audit)
 
-  block = ignored else return ""
-  count = ignoring.left_out_count(routers, range, block)
-  "Ignored {count.with_noun("entry", "entries")} in {block}.\n"
+  ignored = audit.ignored else return ""
+  count = ignoring.left_out_count(audit.folder.routers, audit.range, ignored)
+  "Ignored {count.with_noun("entry", "entries")} in {ignored}.\n"
 }
 
-spec fn summary_text(routers: [Router], range: Block, ignored: Block?) -> [u8] {
-  count = decimal_with_commas(routers.size) + if routers.size == 1 { " router" } else { " routers" }
-  "Audited " + count + ".\n" + ignored_line_text(routers, range, ignored)
+spec fn summary_text(audit: Audit) -> [u8] {
+  count = audit.folder.routers.size
+  noun = if count == 1 { " router" } else { " routers" }
+  "Audited " + decimal_with_commas(count) + noun + ".\n" + ignored_line_text(audit)
 }
 
-fn summary(routers: [Router], range: Block, ignored: Block?) -> Text {
-  claim result == summary_text(routers, range, ignored)
+fn summary(audit: Audit) -> Text {
+  claim result == summary_text(audit)
 
-  "Audited {routers.size.with_noun("router", "routers")}.\n" + ignored_line(routers, range, ignored)
+  "Audited {audit.folder.routers.size.with_noun("router", "routers")}.\n" + ignored_line(audit)
 }
 
 spec fn incomplete_line(reason: [u8], names: [Text]) -> [u8] {
@@ -280,6 +288,9 @@ spec fn gaps_text(folder: Contents, missing: [Text]) -> [u8] {
 }
 
 fn gap_lines(found: [Gap]) -> Text {
+  proved require found.all(gap => not gap.names.is_empty())
+  claim result == found.flat_map(gap => incomplete_line(gap.reason, gap.names))
+
   var text = ""
   for gap in found {
     text += "The audit is incomplete, since {gap.reason}: {joined_names(gap.names)}\n"
@@ -288,125 +299,116 @@ fn gap_lines(found: [Gap]) -> Text {
   text
 }
 
+proof fn each_gap_has_its_line(folder: Contents, missing: [Text]) {
+  claim gaps.find(folder, missing).flat_map(gap => incomplete_line(gap.reason, gap.names))
+    == gaps_text(folder, missing)
+}
+
 // The sections that don't depend on an inventory, where `sets` are those whose members disagree.
 spec fn dump_sections_text(routers: [Router], range: Block, sets: [AnycastSet]) -> [u8] {
-  title = "Routers with shared-tree state in " + range_text(range)
+  title = "Routers with shared-tree state in " + block_text(range)
   section_text(title, routers.flat_map(router => router_listing(router, range, :flagged)))
     + wider_section_text(routers, range)
     + section_text("Anycast RP sets whose members disagree", sets.flat_map(set_listing))
 }
 
-// The whole report, where `sets` are those whose members disagree.
-pub spec fn report_text(
-  folder: Contents,
-  range: Block,
-  ignored: Block?,
-  sets: [AnycastSet],
-  differing: List<Difference>?,
-) -> [u8] {
-  dump_sections_text(folder.routers, range, sets)
-    + (if differing is some(found) { inventory_section_text(found) } else { "" })
-    + summary_text(folder.routers, range, ignored)
-    + gaps_text(folder, differences.missing_routers(differing else []))
+// The whole report, where `sets` are those whose members disagree, and `differing` are the routers
+// that differ from the inventory.
+pub spec fn report_text(audit: Audit, sets: [AnycastSet], differing: [Difference]) -> [u8] {
+  dump_sections_text(audit.folder.routers, audit.range, sets)
+    + (if audit.inventory is none { "" } else { inventory_section_text(differing) })
+    + summary_text(audit)
+    + gaps_text(audit.folder, differences.missing_routers(differing))
 }
 
-// `ignored` is the block of groups
-// to leave out, if any. `differing` has the routers that differ from the inventory, or is none if
-// there's no inventory.
-pub fn audit(
-  folder: Contents,
-  range: Block,
-  ignored: Block?,
-  differing: List<Difference>?,
-) -> Report {
-  spec routers = folder.routers
-  claim result.text
-    == report_text(folder, range, ignored, anycast.disagreeing_sets(routers, ignored), differing)
+pub fn of(audit: Audit) -> Report {
+  spec audited = audit.folder.routers
+  spec sets = anycast.disagreeing_sets(audited, audit.ignored)
+  claim result.text == report_text(audit, sets, audit.differing())
 
   // Whatever the layout, no flagged or wider entry and no disagreement is left out of the text.
-  claim every router in routers {
+  claim every router in audited {
     every entry in router.entries {
-      if shared_trees.should_flag(range, entry) { result.text.contains(entry_line(entry)) }
+      if shared_trees.should_flag(audit.range, entry) { result.text.contains(entry_line(entry)) }
     }
   }
 
-  claim every router in routers {
+  claim every router in audited {
     every entry in router.entries {
-      if shared_trees.is_wider(range, entry) { result.text.contains(entry_line(entry)) }
+      if shared_trees.is_wider(audit.range, entry) { result.text.contains(entry_line(entry)) }
     }
   }
 
-  claim every set in anycast.disagreeing_sets(routers, ignored) {
+  claim every set in sets {
     every found in set.disagreements { result.text.contains(disagreement_line(found)) }
   }
 
   claim (result.verdict is :incomplete)
-    == (routers.any(router => not router.is_intact)
-      or not folder.misnamed.is_empty()
-      or differences.has_missing(differing else []))
+    == (audited.any(router => not router.is_intact)
+      or not audit.folder.misnamed.is_empty()
+      or differences.has_missing(audit.differing()))
   claim (result.verdict is :clean)
-    == (routers.all(router => router.is_intact)
-      and folder.misnamed.is_empty()
-      and shared_trees.has_nothing_to_flag(routers, range)
-      and anycast.disagreeing_sets(routers, ignored).is_empty()
-      and (differing else []).is_empty())
+    == (audited.all(router => router.is_intact)
+      and audit.folder.misnamed.is_empty()
+      and shared_trees.has_nothing_to_flag(audited, audit.range)
+      and sets.is_empty()
+      and audit.differing().is_empty())
 
   // No audit passes for clean while members disagree on a group that isn't ignored.
   claim if result.verdict is :clean {
     every address: u32 {
       every flow: anycast.Flow {
-        if anycast.is_disputed(routers, address, flow) { ignoring.is_ignored(ignored, flow.group) }
+        if anycast.is_disputed(audited, address, flow) {
+          ignoring.is_ignored(audit.ignored, flow.group)
+        }
       }
     }
   }
 
-  trees = shared_tree_lines(folder.routers, range, :flagged)
-  disagreements = anycast_lines(folder.routers, ignored)
-  found_gaps = gaps.find(folder, differences.missing_routers(differing else []))
-  is_clean = trees.is_empty() and disagreements.is_empty() and (differing else []).is_empty()
+  routers = audit.folder.routers
+  trees = shared_tree_lines(routers, audit.range, :flagged)
+  disagreements = anycast_lines(routers, audit.ignored)
+  differing = audit.differing()
+  missing = differences.missing_routers(differing)
+  found_gaps = gaps.find(audit.folder, missing)
+  proof each_gap_has_its_line(audit.folder, missing)
 
-  var text = section("Routers with shared-tree state in {range}", trees)
-  text += wider_section(folder.routers, range)
+  var text = section("Routers with shared-tree state in {audit.range}", trees)
+  text += wider_section(routers, audit.range)
   text += section("Anycast RP sets whose members disagree", disagreements)
-  if differing is some(found) { text += inventory_section(found) }
-  text += summary(folder.routers, range, ignored)
+  if audit.inventory is not none { text += inventory_section(differing) }
+  text += summary(audit)
   text += gap_lines(found_gaps)
-  Report {
-    text,
-    verdict: if not found_gaps.is_empty() {
-      :incomplete
-    } else if is_clean {
-      :clean
-    } else {
-      :has_findings
-    },
+
+  is_complete = found_gaps.is_empty()
+  is_clean = trees.is_empty() and disagreements.is_empty() and differing.is_empty()
+  verdict: Verdict = if not is_complete {
+    :incomplete
+  } else if is_clean {
+    :clean
+  } else {
+    :has_findings
   }
+
+  Report { text, verdict, missing }
 }
 
 // An inventory leaves every line of the report as it was, and never lowers the exit code.
-pub proof fn inventory_only_adds(
-  folder: Contents,
-  range: Block,
-  ignored: Block?,
-  differing: List<Difference>,
-) {
-  spec plain = audit(folder, range, ignored, none)
-  spec checked = audit(folder, range, ignored, differing)
-  spec sections =
-    dump_sections_text(folder.routers, range, anycast.disagreeing_sets(folder.routers, ignored))
-  spec ending = summary_text(folder.routers, range, ignored) + gaps_text(folder, [])
+pub proof fn inventory_only_adds(audit: Audit) {
+  require audit.inventory is not none
+
+  spec plain = of(Audit { ..audit, inventory: none })
+  spec checked = of(audit)
+  spec sets = anycast.disagreeing_sets(audit.folder.routers, audit.ignored)
+  spec sections = dump_sections_text(audit.folder.routers, audit.range, sets)
+  spec ending = summary_text(audit) + gaps_text(audit.folder, [])
   claim plain.text == sections + ending and sections.ends_with("\n") and ending.ends_with("\n")
-  claim checked.text.starts_with(sections + inventory_section_text(differing) + ending)
+  claim checked.text.starts_with(sections + inventory_section_text(audit.differing()) + ending)
   claim checked.verdict.exit_code >= plain.verdict.exit_code
 }
 
 // An ignored block neither hides that an audit is incomplete, nor makes it so.
-pub proof fn ignoring_keeps_incomplete(
-  folder: Contents,
-  range: Block,
-  ignored: Block,
-  differing: List<Difference>?,
-) {
-  claim (audit(folder, range, ignored, differing).verdict is :incomplete)
-    == (audit(folder, range, none, differing).verdict is :incomplete)
+pub proof fn ignoring_keeps_incomplete(audit: Audit) {
+  claim (of(audit).verdict is :incomplete)
+    == (of(Audit { ..audit, ignored: none }).verdict is :incomplete)
 }

@@ -20,6 +20,12 @@ test joined_names {
 test "a large count of ignored entries has commas" {
   entry = Entry { source: :wildcard, group: 0xefff_0001, prefix_length: 32, line: 1 }
   router = sample_router("edge-1", [], List.filled(602, entry))
-  expect ignored_line([router, router], blocks.standard_range, Block.read("239.255.0.0/16"))
-    == "Ignored 1,204 entries in 239.255.0.0/16.\n"
+  audit = Audit {
+    folder: Contents { routers: [router, router], misnamed: [] },
+    range: blocks.standard_range,
+    ignored: Block.read("239.255.0.0/16"),
+    inventory: none,
+  }
+
+  expect ignored_line(audit) == "Ignored 1,204 entries in 239.255.0.0/16.\n"
 }
