@@ -2,58 +2,21 @@
 import cli
 import grants
 import io
-import system
-import ./anycast
+import ./audit_command { has_reported }
 import ./audits { Audit }
 import ./blocks { Block }
 import ./changes
 import ./differences
 import ./folder { Contents }
-import ./gaps
 import ./inventories { Inventory }
+import ./inventory_command { has_printed_inventory }
 import ./naming
+import ./options { Options }
 import ./parser { Parser }
-import ./report { Verdict }
 import ./routers { Router }
 import ./shared_trees
-import ./warnings { warn, warn_of_faults }
-
-// Audits a folder of route-table dumps, each named ROUTER.dump, for shared-tree state inside the
-// source-specific range, and for anycast RP sets whose members disagree. Exits with 0 if all is
-// well, 1 if anything is flagged, and 2 if the audit is incomplete.
-data Options {
-  folder: cli.File,
-  range: Block = blocks.standard_range,  // the source-specific range
-  ignored: Block?,  // leave out the groups in NETWORK, except for shared trees that meet the range
-  inventory: cli.File?,  // also check that the routers and their anycast sets are those in FILE
-  print_inventory: Bool,  // print the folder's inventory in place of a report
-}
-
-Options is cli.Cli {
-  folder as "FOLDER",
-  range as "--range NETWORK",
-  ignored as "--ignore NETWORK",
-  inventory as "--inventory FILE"
-}
-
-fn give_up(reason: LogLine) -> u8 {
-  io.report(Verdict.incomplete.exit_code, "ssm-audit: {reason}")
-}
-
-// Whether the audit's report is all that was printed, and this is its exit code.
-spec fn has_reported(audit: Audit, exit_code: u8) -> Bool {
-  routers = audit.folder.routers
-  differing = if audit.inventory is some(listed) { differences.find(routers, listed) } else { [] }
-  sets = anycast.disagreeing_sets(routers, audit.ignored)
-  is_clean = shared_trees.has_nothing_to_flag(routers, audit.range)
-    and sets.is_empty()
-    and differing.is_empty()
-  is_incomplete = routers.any(router => not router.is_intact)
-    or not audit.folder.misnamed.is_empty()
-    or differences.has_missing(differing)
-  io.printed() == report.report_text(audit, sets, differing)
-    and exit_code == if is_incomplete { 2 } else if is_clean { 0 } else { 1 }
-}
+import ./verdicts { Verdict, give_up }
+import ./warnings { warn_of_faults }
 
 // The same, for the range, and any ignored block and inventory, that the options name.
 spec fn has_audited(options: Options, contents: Contents, exit_code: u8) -> Bool {
@@ -90,78 +53,6 @@ spec fn was_read_in_full(file_name: [u8]) -> Bool {
 spec fn meets_inventory(routers: [Router], inventory: Inventory, exit_code: u8) -> Bool {
   (every name, _ in inventory.sets { was_read_in_full(name + ".dump") })
     and (exit_code == 1 or differences.is_as_listed(routers, inventory))
-}
-
-fn refuse_to_print(reason: Str, names: [Text]) -> u8 {
-  give_up(system.unquoted_line("no inventory was printed, since {reason}: {names.join(", ")}"))
-}
-
-spec fn is_printable(contents: Contents) -> Bool {
-  contents.misnamed.is_empty() and every router in contents.routers {
-    router.is_intact and inventories.can_hold_name(router.name)
-  }
-}
-
-// Whether these routers' inventory is all that was printed, or else it was rightly refused.
-spec fn has_printed_inventory(contents: Contents, exit_code: u8) -> Bool {
-  if is_printable(contents) {
-    exit_code == 0 and io.printed() == inventories.of(contents.routers).text()
-  } else {
-    exit_code == 2 and io.printed() == ""
-  }
-}
-
-fn print_inventory(contents: Contents) -> u8 {
-  claim if not is_printable(contents) { result == 2 and io.printed() == "" }
-  claim if is_printable(contents) { result == 0 or (result == 2 and io.write_stdout failed _) }
-
-  claim if result == 0 { has_printed_inventory(contents, result) }
-
-  if gaps.find(contents, []).first() is some(gap) { return refuse_to_print(gap.reason, gap.names) }
-
-  routers = contents.routers
-  unfit = routers.map(router => router.name).filter(name => not inventories.can_hold_name(name))
-  prove unfit.is_empty() == every router in routers { inventories.can_hold_name(router.name) }
-  if not unfit.is_empty() { return refuse_to_print("it can't hold these names", unfit) }
-
-  io.write_stdout(inventories.of(routers).text()) catch e {
-    return give_up("the inventory was cut short: {e}")
-  }
-
-  0
-}
-
-fn warn_of_missing(names: [Text]) {
-  for name in names {
-    warn("{naming.dump_of(name)}: missing, though its router is in the inventory")
-  }
-}
-
-fn print_report(audit: Audit) -> u8 {
-  spec routers = audit.folder.routers
-  claim if io.write_stdout failed _ { result == 2 }
-  claim if io.write_stdout never failed { has_reported(audit, result) }
-  claim if result != 2 { folder.is_whole(audit.folder) }
-  claim if result == 0 { shared_trees.has_nothing_to_flag(routers, audit.range) }
-  claim if result != 2 and audit.inventory is some(listed) {
-    (every name, _ in listed.sets { differences.has_dump(routers, name) })
-      and (result == 1 or differences.is_as_listed(routers, listed))
-  }
-
-  outcome = report.of(audit)
-  if audit.inventory is some(listed) {
-    prove if outcome.verdict is not :incomplete {
-      every name, _ in listed.sets { not differences.is_true_of(routers, listed, name, :no_dump) }
-    }
-
-    if outcome.verdict is :clean {
-      proof differences.none_means_as_listed(routers, listed)
-    }
-  }
-
-  warn_of_missing(outcome.missing)
-  io.write_stdout(outcome.text) catch e { return give_up("the report was cut short: {e}") }
-  outcome.verdict.exit_code
 }
 
 fn main() -> u8 {
@@ -260,7 +151,7 @@ fn main() -> u8 {
   }
 
   prove if (every router in routers { router.is_intact }) { changes.stayed_still(file_names) }
-  if options.print_inventory { return print_inventory(contents) }
+  if options.print_inventory { return inventory_command.run(contents) }
 
   prove if options.inventory is some(file) {
     last inventories.read(path) returned given
@@ -270,7 +161,7 @@ fn main() -> u8 {
   }
 
   audit = Audit { folder: contents, range: options.range, ignored: options.ignored, inventory }
-  exit_code = print_report(audit)
+  exit_code = audit_command.run(audit)
   prove if exit_code == 0 {
     every router in routers { was_found_clean(naming.dump_name(router), options.range) }
   }

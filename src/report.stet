@@ -11,13 +11,7 @@ import ./ignoring
 import ./routers { Router }
 import ./routes { Entry }
 import ./shared_trees
-
-// `has_findings` is for a flagged entry, a disagreement or a difference, but not for a wider entry.
-pub table Verdict | exit_code: u8 {
-  clean           | 0
-  has_findings    | 1
-  incomplete      | 2
-}
+import ./verdicts { Verdict }
 
 pub data Report {
   text: Text,
