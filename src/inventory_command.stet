@@ -28,7 +28,6 @@ pub spec fn has_printed_inventory(contents: Contents, exit_code: u8) -> Bool {
 pub fn run(contents: Contents) -> u8 {
   claim if not is_printable(contents) { result == 2 and io.printed() == "" }
   claim if is_printable(contents) { result == 0 or (result == 2 and io.write_stdout failed _) }
-
   claim if result == 0 { has_printed_inventory(contents, result) }
 
   if gaps.find(contents, []).first() is some(gap) { return refuse_to_print(gap.reason, gap.names) }
