@@ -10,8 +10,9 @@ import ./shared_trees
 import ./verdicts { give_up }
 import ./warnings { warn }
 
-// Whether the audit's report is all that was printed, and this is its exit code.
-pub spec fn has_reported(audit: Audit, exit_code: u8) -> Bool {
+// Whether this is the audit's report, and its exit code.
+spec fn is_answer(audit: Audit, text: [u8], exit_code: u8) -> Bool {
+  opaque
   routers = audit.folder.routers
   differing = if audit.inventory is some(listed) { differences.find(routers, listed) } else { [] }
   sets = anycast.disagreeing_sets(routers, audit.ignored)
@@ -21,8 +22,13 @@ pub spec fn has_reported(audit: Audit, exit_code: u8) -> Bool {
   is_incomplete = routers.any(router => not router.is_intact)
     or not audit.folder.misnamed.is_empty()
     or differences.has_missing(differing)
-  io.printed() == report.report_text(audit, sets, differing)
+  text == report.report_text(audit, sets, differing)
     and exit_code == if is_incomplete { 2 } else if is_clean { 0 } else { 1 }
+}
+
+// Whether the audit's report is all that was printed, and this is its exit code.
+pub spec fn has_reported(audit: Audit, exit_code: u8) -> Bool {
+  io.printed() is some(text) and is_answer(audit, text, exit_code)
 }
 
 fn warn_of_missing(names: [Text]) {

@@ -8,7 +8,6 @@ pub data Gap { reason: Text, names: List<Text> }
 // Returns the gaps in the report's order. `missing` has the inventory's routers that have no dump.
 pub fn find(folder: Contents, missing: [Text]) -> List<Gap> {
   claim result.is_empty() == (is_whole(folder) and missing.is_empty())
-  claim every gap in result { not gap.names.is_empty() }
 
   damaged = folder.routers.filter_map(router => {
     if router.is_intact { none } else { some(router.name) }

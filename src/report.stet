@@ -6,7 +6,7 @@ import ./audits { Audit }
 import ./blocks { Block }
 import ./differences { Difference, Finding }
 import ./folder { Contents }
-import ./gaps { Gap }
+import ./gaps
 import ./ignoring
 import ./routers { Router }
 import ./routes { Entry }
@@ -281,21 +281,17 @@ spec fn gaps_text(folder: Contents, missing: [Text]) -> [u8] {
     + incomplete_line("these routers have no dump", missing)
 }
 
-fn gap_lines(found: [Gap]) -> Text {
-  proved require found.all(gap => not gap.names.is_empty())
-  claim result == found.flat_map(gap => incomplete_line(gap.reason, gap.names))
+// There are none if the audit is complete.
+fn gap_lines(folder: Contents, missing: [Text]) -> Text {
+  claim result == gaps_text(folder, missing)
+  claim result.is_empty() == gaps.find(folder, missing).is_empty()
 
   var text = ""
-  for gap in found {
+  for gap in gaps.find(folder, missing) {
     text += "The audit is incomplete, since {gap.reason}: {joined_names(gap.names)}\n"
   }
 
   text
-}
-
-proof fn each_gap_has_its_line(folder: Contents, missing: [Text]) {
-  claim gaps.find(folder, missing).flat_map(gap => incomplete_line(gap.reason, gap.names))
-    == gaps_text(folder, missing)
 }
 
 // The sections that don't depend on an inventory, where `sets` are those whose members disagree.
@@ -364,17 +360,16 @@ pub fn of(audit: Audit) -> Report {
   disagreements = anycast_lines(routers, audit.ignored)
   differing = audit.differing()
   missing = differences.missing_routers(differing)
-  found_gaps = gaps.find(audit.folder, missing)
-  proof each_gap_has_its_line(audit.folder, missing)
+  ending = gap_lines(audit.folder, missing)
 
   var text = section("Routers with shared-tree state in {audit.range}", trees)
   text += wider_section(routers, audit.range)
   text += section("Anycast RP sets whose members disagree", disagreements)
   if audit.inventory is not none { text += inventory_section(differing) }
   text += summary(audit)
-  text += gap_lines(found_gaps)
+  text += ending
 
-  is_complete = found_gaps.is_empty()
+  is_complete = ending.is_empty()
   is_clean = trees.is_empty() and disagreements.is_empty() and differing.is_empty()
   verdict: Verdict = if not is_complete {
     :incomplete
