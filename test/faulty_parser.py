@@ -15,7 +15,7 @@ from pathlib import Path
 
 sys.dont_write_bytecode = True
 
-from program_copies import copy_program
+from support.program_copies import copy_program
 
 FAULTY_PARSE = """
 import os

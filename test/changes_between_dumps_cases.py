@@ -1,5 +1,9 @@
 #!/usr/bin/env python3
-"""Changes a folder while the built program is reading core-1z.dump, between core-1 and core-2."""
+"""Changes a folder while the built program waits after core-1z.dump, between core-1 and core-2.
+
+These are chosen cases, with their messages, and those that changes_between_dumps_random.py doesn't
+draw: links, odd dates, and a folder that's swapped or removed.
+"""
 
 import os
 import shutil
@@ -10,7 +14,7 @@ from pathlib import Path
 
 sys.dont_write_bytecode = True
 
-from program_copies import PausingProgram
+from support.program_copies import PausingProgram
 
 PROGRAM = PausingProgram()
 NO_TREES = "Routers with shared-tree state in 232.0.0.0/8: none"
