@@ -26,7 +26,7 @@ def member(source):
     return f"anycast-rp (10.255.0.1)\n({source}, 239.1.1.1)\nend\n"
 
 
-class ChangingFolderTest(unittest.TestCase):
+class ChangesBetweenDumpsTest(unittest.TestCase):
     def setUp(self):
         self.folder = Path(self.enterContext(tempfile.TemporaryDirectory(dir=".")), "dumps")
         self.folder.mkdir()

@@ -1,7 +1,9 @@
 #!/usr/bin/env python3
-"""Changes a dump while the glue, src/parser.py, is reading it.
+"""Changes a dump between two of its lines, while the glue, src/parser.py, is reading it.
 
-This calls the glue directly, since a test of the built program couldn't choose the moment.
+The changes_between_dumps scripts only pause the built program once a dump's last line has been read,
+so their changes can't splice two tables into one. These can. They call the glue directly, to choose
+the line, and to compare all that it returns with the tables that the router really had.
 """
 
 import contextlib
@@ -64,7 +66,7 @@ def remove_and_write(path, contents):
     path.write_bytes(contents)
 
 
-class ChangingDumpTest(unittest.TestCase):
+class ChangesWithinADumpTest(unittest.TestCase):
     def setUp(self):
         self.folder = self.enterContext(tempfile.TemporaryDirectory(dir="."))
         self.path = Path(self.folder, "a.dump")
