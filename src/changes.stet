@@ -117,7 +117,7 @@ pub spec fn stayed_still(file_names: [Text]) -> Bool {
     }
 }
 
-// Returns a Router for each dump in `file_names`, and for each that's added while those are read.
+// There is a Router for each dump in `file_names`, and for each that is added while those are read.
 // `granted` is the folder at `path`, as the parser is given it.
 pub fn read_watching(path: Path, granted: grants.Readable, file_names: [Text]) -> Contents {
   // The folder is looked at before the reading, and is listed and looked at again after it.

@@ -55,7 +55,7 @@ fn read_router(folder: grants.Readable, file_name: Str, name: Str) -> Router {
   Router(name, dump)
 }
 
-// Returns a Router for each NAME.dump, even one that can't be read.
+// There is a Router for each NAME.dump, even one that can't be read.
 pub fn read(folder: grants.Readable, file_names: [Text]) -> Contents {
   // Each dump becomes one router, whatever else its name has in it, and nothing else does.
   claim result.routers.map(dump_name) == file_names.filter(is_dump_name)
